@@ -1,0 +1,2 @@
+# zeros
+Counts and locates the zeros of an analytic function in a rectangle of the complex plane.
