@@ -1,0 +1,47 @@
+fn is_near(a: Complex, b: Complex) -> Bool { (a - b).abs() <= 1e-14 * b.abs() }
+
+test "arithmetic mixes complex numbers and floats" {
+  z = Complex(3.0, 4.0)
+  expect z * Complex(1.0, -2.0) == Complex(11.0, -2.0)
+  expect Complex(11.0, -2.0) / Complex(1.0, -2.0) == z
+  expect Complex(-2.0, 11.0) / Complex(2.0, 1.0) == Complex(1.4, 4.8)
+  expect 2 * z - 1 == Complex(5.0, 8.0)
+  expect z * z.conj() == Complex(25.0, 0.0) and z.abs() == 5
+  expect Complex.i() * Complex.i() == Complex(-1.0, 0.0)
+}
+
+test "very large and very small numbers can be divided" {
+  scale = each(1e-300, 1e300)
+  expect is_near(Complex(11.0, -2.0) * scale / (Complex(1.0, -2.0) * scale), Complex(3.0, 4.0))
+}
+
+test "the square root is the principal one" {
+  expect Complex(3.0, 4.0).sqrt() == Complex(2.0, 1.0)
+  expect Complex(-3.0, -4.0).sqrt() == Complex(1.0, -2.0)
+  expect Complex(-4.0, 0.0).sqrt() == Complex(0.0, 2.0)
+  expect Complex(0.0, 0.0).sqrt().is_zero()
+}
+
+// The values are from Python's cmath.
+test "the elementary functions agree with a reference" {
+  z = Complex(-0.7, 1.9)
+  expect is_near(z.exp(), Complex(-0.16054084777350602, 0.46991871652209216))
+  expect is_near(z.ln(), Complex(0.7054934868551309, 1.923786714621807))
+  expect is_near(z.sin(), Complex(-2.2017631023397115, 2.49962886965536))
+  expect is_near(z.cos(), Complex(2.614025259530721, 2.105408352380771))
+  expect is_near(z.sinh(), Complex(0.2452421963974157, 1.1877665400910862))
+  expect is_near(z.cosh(), Complex(-0.40578304417092176, -0.7178478235689939))
+}
+
+test "the largest number has a logarithm" {
+  expect Complex(F64.max_value(), F64.max_value()).ln().re.is_near(710.1292864836639, 1e-12)
+}
+
+test "whole powers" {
+  z = Complex(1.0, 1.0)
+  expect z.powi(0) == Complex(1.0, 0.0) and z.powi(5) == Complex(-4.0, -4.0)
+  expect z.powi(-2) == Complex(0.0, -0.5)
+  expect Complex.i().powi(Int.min_value()) == Complex(1.0, 0.0)
+}
+
+expect "{Complex(1.5, -2.0)}" == "1.5 - 2i"
