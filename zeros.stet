@@ -3,5 +3,23 @@
 pub module
 
 import ./src/complex
+import ./src/problem
+import ./src/rectangle
+import ./src/winding
 
 pub type Complex = complex.Complex
+pub type Rectangle = rectangle.Rectangle
+pub type Problem = problem.Problem
+
+// Returns how many zeros `f` has in the region, with each counted as often as it's repeated. `f`
+// has to be analytic in the region and on its boundary. If it fails, so does this call.
+//
+// Samples are taken closer together wherever `f` changes quickly. If it has a feature so narrow
+// that nothing shows a little way off, pass that feature's width as `max_step`.
+pub fn count<E>(
+  f: fn(Complex) -> Complex fails E,
+  region: Rectangle,
+  max_step: F64 = F64.infinity(),
+) -> Int fails Problem | E {
+  winding.survey_region(f, region, max_step).count
+}

@@ -1,0 +1,31 @@
+// The reasons why a region's zeros can't be counted.
+
+import ./complex { Complex }
+
+pub type Problem =
+  // The rectangle is empty or inside out, or its width or height isn't finite.
+  | bad_region
+  // `max_step` isn't more than 0.
+  | bad_max_step
+  // The function's value is infinite or NaN at this point of the boundary.
+  | not_finite(Complex)
+  // The function can't be followed past this point of the boundary. It's zero there to within
+  // rounding, or it jumps, as it does at a pole or a branch cut.
+  | zero_or_jump(Complex)
+  // The value circles the origin backward, so there are at least this many poles inside.
+  | poles(Int)
+  // The count kept changing as the boundary was sampled more finely.
+  | unsteady_count
+
+pub Problem is Shown {
+  fn text(self) -> Text {
+    match self {
+      :bad_region => "the region needs left < right, bottom < top and a finite size"
+      :bad_max_step => "max_step has to be more than 0"
+      :not_finite(z) => "the function isn't finite at {z}, on the boundary"
+      :zero_or_jump(z) => "the function vanishes or jumps near {z}, on the boundary"
+      :poles(count) => "the function has at least {count.with_noun("pole", "poles")} in the region"
+      :unsteady_count => "the count changes with the sampling, so try a smaller max_step"
+    }
+  }
+}

@@ -1,0 +1,33 @@
+// Rectangles in the complex plane, with sides parallel to the axes.
+
+import ./complex { Complex }
+
+// The points whose real part is from `left` to `right`, and imaginary part from `bottom` to `top`.
+pub data Rectangle { left: F64, right: F64, bottom: F64, top: F64 }
+
+pub Rectangle is Shown {
+  fn text(self) -> Text { "[{@left}, {@right}] x [{@bottom}, {@top}]i" }
+}
+
+pub fn Rectangle.width(self) -> F64 { @right - @left }
+
+pub fn Rectangle.height(self) -> F64 { @top - @bottom }
+
+pub fn Rectangle.center(self) -> Complex { Complex(@left + @width() / 2, @bottom + @height() / 2) }
+
+// Whether it has an inside, and a finite width and height.
+pub fn Rectangle.is_proper(self) -> Bool {
+  @left < @right and @bottom < @top and @width().is_finite() and @height().is_finite()
+}
+
+// The boundary counts as part of the rectangle.
+pub fn Rectangle.contains(self, z: Complex) -> Bool {
+  @left <= z.re <= @right and @bottom <= z.im <= @top
+}
+
+// The corners in counterclockwise order, from the bottom left.
+pub fn Rectangle.corners(self) -> [Complex; 4] {
+  [Complex(@left, @bottom), Complex(@right, @bottom), Complex(@right, @top), Complex(@left, @top)]
+}
+
+internal fn Rectangle.longer_side(self) -> F64 { max(@width(), @height()) }

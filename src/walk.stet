@@ -1,0 +1,111 @@
+// Follows the logarithm of a function along straight lines. Its imaginary part is the angle of the
+// function's value, which a sample only gives up to whole turns. So each step has to be short
+// enough that no turn can hide in it.
+
+import math { tau }
+import ./complex { Complex }
+import ./problem { Problem }
+
+// The most that the logarithm may change in one step. It's well short of half a turn.
+const change_limit = 0.8
+
+// The most that a step's change may differ from what the step before predicts. A step over a double
+// zero can end with the very value that it began with, but the logarithm bends on the way there.
+const bend_limit = 0.3
+
+// Steps aim for this share of the limits, so that few have to be taken again.
+const target_strain = 0.7
+
+// A walk begins with a tiny step and speeds up, since a long first step could span whole turns of a
+// fast oscillation and see nothing.
+const first_step_share = 1.0 / 268_435_456.0
+const starting_steps = 7
+const starting_growth = 8.0
+const usual_growth = 1.5
+
+// However flat the function looks, a line gets at least this many steps.
+const steps_per_line = 8.0
+
+// How carefully to walk.
+pub data Pace {
+  max_step: F64,
+  // Steps are this many times shorter than usual.
+  fineness: F64 = 1.0,
+  // The walk gives up where it would need a step shorter than this share of its distance from 0.
+  resolution: F64 = 2 * F64.epsilon(),
+}
+
+fn Pace.shortest_step(self, at: Complex) -> F64 {
+  max(@resolution * max(at.re.abs(), at.im.abs()), F64.smallest_normal())
+}
+
+pub type Walk {
+  pace: Pace,
+  at: Complex,
+  logarithm: Complex,
+  next_length: F64,
+  pub readonly steps: Int = 0,
+  // How far the function's value has turned about the origin, in radians.
+  pub readonly angle: F64 = 0.0,
+}
+
+// A step that was taken, and how much the logarithm changed over it.
+data Step { length: F64, change: Complex }
+
+// Begins a walk whose lines will be about `size` long.
+pub fn Walk.start<E>(f: fn(Complex) -> Complex fails E, at: Complex, size: F64, pace: Pace) -> Walk
+    fails Problem | E {
+  Walk { pace, at, logarithm: sample(f, at), next_length: size * first_step_share }
+}
+
+// Walks on to `end`, which has to be straight across, up or down.
+pub fn Walk.go_to<E>(edit self, f: fn(Complex) -> Complex fails E, end: Complex) fails Problem | E {
+  longest = min((end - @at).abs() / steps_per_line, @pace.max_step) / @pace.fineness
+  var previous: Step? = none
+  while @at != end {
+    shortest = @pace.shortest_step(@at)
+    next = toward(@at, end, max(min(@next_length, longest), shortest))
+    logarithm = sample(f, next)
+    step = Step { length: (next - @at).abs(), change: log_change(@logarithm, logarithm) }
+    strain = step.strain(previous) * @pace.fineness
+
+    growth = if @steps < starting_steps { starting_growth } else { usual_growth }
+    @next_length = step.length * (target_strain / strain).clamp(0.25, growth)
+    if strain > target_strain and @next_length < shortest { fail :zero_or_jump(@at) }
+    if strain > 1 { continue }
+
+    @angle += step.change.im
+    @steps += 1
+    @at = next
+    @logarithm = logarithm
+    previous = step
+  }
+}
+
+// How long this step is, as a share of the longest that can be trusted.
+fn Step.strain(self, previous: Step?) -> F64 {
+  change_strain = @change.abs() / change_limit
+  before = previous else return change_strain
+  bend = (@change - before.change * (@length / before.length)).abs()
+  max(change_strain, (bend / bend_limit).sqrt())
+}
+
+// Returns a point at most `length` along the way. The last two steps share what's left, since a
+// sliver of a step would be a poor guide to the next.
+fn toward(at: Complex, end: Complex, length: F64) -> Complex {
+  remaining = (end - at).abs()
+  if remaining <= length { end } else { at + (end - at) / remaining * min(length, remaining / 2) }
+}
+
+// The change from one logarithm to another, with the angle taken the short way round.
+pub fn log_change(before: Complex, after: Complex) -> Complex {
+  change = after - before
+  Complex(change.re, change.im - tau * (change.im / tau).round())
+}
+
+fn sample<E>(f: fn(Complex) -> Complex fails E, z: Complex) -> Complex fails Problem | E {
+  value = f(z)
+  if not value.is_finite() { fail :not_finite(z) }
+  if value.is_zero() { fail :zero_or_jump(z) }
+  value.ln()
+}

@@ -1,0 +1,48 @@
+// The argument principle: an analytic function has as many zeros in a box as the number of times
+// that its value circles the origin along the boundary.
+
+import math { tau }
+import ./complex { Complex }
+import ./problem { Problem }
+import ./rectangle { Rectangle }
+import ./walk { Pace, Walk }
+
+// The whole region's boundary has to keep further from a zero than a later walk needs to, since
+// the boxes inside will go along it again.
+const region_resolution = 16 * F64.epsilon()
+
+// What a walk round a box found. The count is its zeros less its poles.
+pub data Survey { box: Rectangle, count: Int }
+
+pub fn survey<E>(f: fn(Complex) -> Complex fails E, box: Rectangle, pace: Pace) -> Survey
+    fails Problem | E {
+  corners = box.corners()
+  var walk = Walk.start(f, corners[3], box.longer_side(), pace)
+  for corner in corners { walk.go_to(f, corner) }
+  count = (walk.angle / tau).round().to_int() else panic("each step turns by less than a radian")
+  Survey { box, count }
+}
+
+// Surveys the caller's region. No larger box vouches for this count, so it's taken more and more
+// finely until it comes out the same twice running.
+pub fn survey_region<E>(
+  f: fn(Complex) -> Complex fails E,
+  region: Rectangle,
+  max_step: F64,
+) -> Survey fails Problem | E {
+  if not region.is_proper() { fail :bad_region }
+  if not (max_step > 0) { fail :bad_max_step }
+
+  var previous_count: Int? = none
+  for fineness in [1.0, 2.3, 5.3, 12.1] {
+    whole = survey(f, region, Pace { max_step, fineness, resolution: region_resolution })
+    if previous_count == whole.count {
+      if whole.count < 0 { fail :poles(-whole.count) }
+      return whole
+    }
+
+    previous_count = whole.count
+  }
+
+  fail :unsteady_count
+}
