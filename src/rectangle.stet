@@ -31,3 +31,30 @@ pub fn Rectangle.corners(self) -> [Complex; 4] {
 }
 
 internal fn Rectangle.longer_side(self) -> F64 { max(@width(), @height()) }
+
+// Cuts across the longer side, this share of the way along it, and returns the left and right or
+// the lower and upper parts. Returns none if rounding would leave one of them empty.
+internal fn Rectangle.cut(self, share: F64) -> (Rectangle, Rectangle)? {
+  claim if result is some((low, high)) { @is_tiled_by(low, high) }
+
+  if @width() >= @height() {
+    re = @left + @width() * share
+    if not (@left < re < @right) { return none }
+    (Rectangle { ..self, right: re }, Rectangle { ..self, left: re })
+  } else {
+    im = @bottom + @height() * share
+    if not (@bottom < im < @top) { return none }
+    (Rectangle { ..self, top: im }, Rectangle { ..self, bottom: im })
+  }
+}
+
+// Whether these are the two sides of one line across this rectangle.
+internal spec fn Rectangle.is_tiled_by(self, low: Rectangle, high: Rectangle) -> Bool {
+  side_by_side = @left < low.right < @right
+    and identical(low, Rectangle { ..self, right: low.right })
+    and identical(high, Rectangle { ..self, left: low.right })
+  stacked = @bottom < low.top < @top
+    and identical(low, Rectangle { ..self, top: low.top })
+    and identical(high, Rectangle { ..self, bottom: low.top })
+  side_by_side or stacked
+}

@@ -33,10 +33,12 @@ pub data Pace {
   fineness: F64 = 1.0,
   // The walk gives up where it would need a step shorter than this share of its distance from 0.
   resolution: F64 = 2 * F64.epsilon(),
+  // It also gives up where it would need a step shorter than this.
+  min_step: F64 = F64.smallest_normal(),
 }
 
 fn Pace.shortest_step(self, at: Complex) -> F64 {
-  max(@resolution * max(at.re.abs(), at.im.abs()), F64.smallest_normal())
+  max(@resolution * max(at.re.abs(), at.im.abs()), @min_step)
 }
 
 pub type Walk {

@@ -11,8 +11,13 @@ import ./walk { Pace, Walk }
 // the boxes inside will go along it again.
 const region_resolution = 16 * F64.epsilon()
 
-// What a walk round a box found. The count is its zeros less its poles.
-pub data Survey { box: Rectangle, count: Int }
+// What a walk round a box found.
+pub data Survey {
+  box: Rectangle,
+  // Its zeros, less its poles.
+  count: Int,
+  mean_step: F64,
+}
 
 pub fn survey<E>(f: fn(Complex) -> Complex fails E, box: Rectangle, pace: Pace) -> Survey
     fails Problem | E {
@@ -20,7 +25,7 @@ pub fn survey<E>(f: fn(Complex) -> Complex fails E, box: Rectangle, pace: Pace) 
   var walk = Walk.start(f, corners[3], box.longer_side(), pace)
   for corner in corners { walk.go_to(f, corner) }
   count = (walk.angle / tau).round().to_int() else panic("each step turns by less than a radian")
-  Survey { box, count }
+  Survey { box, count, mean_step: (box.width() / 2 + box.height() / 2) / F64(walk.steps) * 4 }
 }
 
 // Surveys the caller's region. No larger box vouches for this count, so it's taken more and more

@@ -1,0 +1,77 @@
+// Divides a box in two, along a line that keeps clear of the zeros.
+
+import ./complex { Complex }
+import ./problem { Problem }
+import ./rectangle { Rectangle }
+import ./walk { Pace, Walk }
+import ./winding { Survey, survey }
+
+// Where to try the line, as shares of the box's longer side. They're uneven, so that evenly spaced
+// zeros don't block them all.
+const line_shares = [0.5, 0.437, 0.581, 0.349, 0.683, 0.227, 0.797]
+
+// A line is too near a zero if it needs steps this many times shorter than is usual for the box.
+// That's doubled each time the line moves, in case the box is just crowded.
+const crowding_limit = 32.0
+
+// Why a box couldn't be split.
+pub type Reason =
+  // The function couldn't be followed round the parts, wherever the line was put. Usually the box
+  // is so small that rounding swamps the function's values, and a larger tolerance will resolve it.
+  | no_clear_line
+  // The parts' counts never added up to the box's, so some count is wrong. Try a smaller max_step.
+  | counts_disagree
+  // A part's count was negative, so the function has a pole there, which hides a zero from the
+  // count.
+  | pole_inside
+
+pub type Split = parts(Survey, Survey) | refused(Reason)
+
+pub fn split<E>(f: fn(Complex) -> Complex fails E, parent: Survey, max_step: F64) -> Split fails E {
+  claim if succeeds and result is :parts(low, high) {
+    low.count + high.count == parent.count
+      and low.count >= 0
+      and high.count >= 0
+      and parent.box.is_tiled_by(low.box, high.box)
+  }
+
+  var reason = Reason.no_clear_line, pace = Pace { max_step }
+  for moves, share in line_shares {
+    (low_box, high_box) = parent.box.cut(share) else continue
+    from = Complex(high_box.left, high_box.bottom)
+    to = Complex(low_box.right, low_box.top)
+    usual_step = min(parent.mean_step, (to - from).abs() / 8)
+    if not is_clear(f, from, to, max_step, usual_step / crowding_limit.ldexp(moves)) { continue }
+
+    // The parts share no samples with each other or with the parent. If they did, their counts
+    // would add up however wrong they were.
+    low = survey(f, low_box, pace) catch Problem(_) { continue }
+    high = survey(f, high_box, pace) catch Problem(_) { continue }
+    if low.count + high.count == parent.count {
+      return if low.count < 0 or high.count < 0 {
+        :refused(:pole_inside)
+      } else {
+        :parts(low, high)
+      }
+    }
+
+    reason = :counts_disagree
+    pace.fineness *= 1.5
+  }
+
+  :refused(reason)
+}
+
+// Whether the function can be followed along a line without any step shorter than `min_step`.
+fn is_clear<E>(
+  f: fn(Complex) -> Complex fails E,
+  from: Complex,
+  to: Complex,
+  max_step: F64,
+  min_step: F64,
+) -> Bool fails E {
+  pace = Pace { max_step, min_step: max(min_step, F64.smallest_normal()) }
+  var walk = Walk.start(f, from, (to - from).abs(), pace) catch Problem(_) { return false }
+  walk.go_to(f, to) catch Problem(_) { return false }
+  true
+}

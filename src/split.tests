@@ -1,0 +1,53 @@
+const square = Rectangle { left: -1.0, right: 1.0, bottom: -1.0, top: 1.0 }
+const any_step = F64.infinity()
+
+fn split_square(f: fn(Complex) -> Complex) -> Split {
+  split(f, survey(f, square, Pace { max_step: any_step }), any_step)
+}
+
+test "a box is halved when its middle is clear" {
+  expect split_square(z => (z + 0.5) * (z - 0.5).powi(2)) is :parts(low, high)
+    and low.box == Rectangle { ..square, right: 0.0 }
+    and high.box == Rectangle { ..square, left: 0.0 }
+    and (low.count, high.count) == (1, 2)
+}
+
+test "a line on or near a zero is moved" {
+  root = Complex(each(0.0, 1e-12, -1e-6, 1e-3), 0.3)
+  times = each(1, 2)
+  expect split_square(z => (z - root).powi(times)) is :parts(low, high)
+    and (low.box.right - root.re).abs() > 0.1
+    and (low.count, high.count) == (0, times)
+}
+
+test "a line through a point where the function is NaN is moved" {
+  expect split_square(z => if z.re == 0 and z.im.abs() < 0.5 { z * F64.nan() } else { z - 0.5 })
+      is :parts(low, _)
+    and low.box.right != 0
+}
+
+test "a split is refused when zeros block every line" {
+  expect split_square(z => {
+    var value = Complex(1.0, 0.0)
+    for share in line_shares { value = value * (z - (2 * share - 1)) }
+    value
+  }) == :refused(:no_clear_line)
+}
+
+test "a split is refused when the parts don't add up to the parent" {
+  parent = Survey {
+    ..survey(z => z * z - 0.3, square, Pace { max_step: any_step }),
+    count: each(1, 3),
+  }
+
+  expect split(z => z * z - 0.3, parent, any_step) == :refused(:counts_disagree)
+}
+
+test "a split is refused when it shows a pole" {
+  expect split_square(z => (z - 0.5).powi(3) / (z + 0.5)) == :refused(:pole_inside)
+}
+
+test "a box with no float across it can't be cut" {
+  next = F64(1).nextafter(2.0)
+  expect Rectangle { left: 1.0, right: next, bottom: 1.0, top: next }.cut(0.5) is none
+}
