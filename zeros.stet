@@ -5,11 +5,17 @@ pub module
 import ./src/complex
 import ./src/problem
 import ./src/rectangle
+import ./src/search
+import ./src/split
 import ./src/winding
 
 pub type Complex = complex.Complex
 pub type Rectangle = rectangle.Rectangle
 pub type Problem = problem.Problem
+pub type Findings = search.Findings
+pub type Zero = search.Zero
+pub type Unresolved = search.Unresolved
+pub type Reason = split.Reason
 
 // Returns how many zeros `f` has in the region, with each counted as often as it's repeated. `f`
 // has to be analytic in the region and on its boundary. If it fails, so does this call.
@@ -22,4 +28,17 @@ pub fn count<E>(
   max_step: F64 = F64.infinity(),
 ) -> Int fails Problem | E {
   winding.survey_region(f, region, max_step).count
+}
+
+// Counts the zeros as `count` does, and locates each to within `tolerance`, which is a distance.
+// Zeros that are all that near one point may be reported as one repeated zero. Those that can't be
+// located so closely are returned as unresolved boxes.
+pub fn find<E>(
+  f: fn(Complex) -> Complex fails E,
+  region: Rectangle,
+  tolerance: F64,
+  max_step: F64 = F64.infinity(),
+) -> Findings fails Problem | E {
+  if not (tolerance > 0 and tolerance.is_finite()) { fail :bad_tolerance }
+  search.search(f, winding.survey_region(f, region, max_step), tolerance, max_step)
 }

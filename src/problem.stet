@@ -5,6 +5,8 @@ import ./complex { Complex }
 pub type Problem =
   // The rectangle is empty or inside out, or its width or height isn't finite.
   | bad_region
+  // The tolerance isn't a finite number more than 0.
+  | bad_tolerance
   // `max_step` isn't more than 0.
   | bad_max_step
   // The function's value is infinite or NaN at this point of the boundary.
@@ -21,6 +23,7 @@ pub Problem is Shown {
   fn text(self) -> Text {
     match self {
       :bad_region => "the region needs left < right, bottom < top and a finite size"
+      :bad_tolerance => "the tolerance has to be finite and more than 0"
       :bad_max_step => "max_step has to be more than 0"
       :not_finite(z) => "the function isn't finite at {z}, on the boundary"
       :zero_or_jump(z) => "the function vanishes or jumps near {z}, on the boundary"

@@ -58,3 +58,8 @@ internal spec fn Rectangle.is_tiled_by(self, low: Rectangle, high: Rectangle) ->
     and identical(high, Rectangle { ..self, bottom: low.top })
   side_by_side or stacked
 }
+
+// Whether every point of the rectangle is within `distance` of z.
+internal fn Rectangle.is_within(self, distance: F64, z: Complex) -> Bool {
+  @corners().all(corner => (corner - z).abs() <= distance)
+}

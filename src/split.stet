@@ -25,6 +25,16 @@ pub type Reason =
   // count.
   | pole_inside
 
+pub Reason is Shown {
+  fn text(self) -> Text {
+    match self {
+      :no_clear_line => "the function is too inexact there for this tolerance"
+      :counts_disagree => "the counts of its parts don't add up"
+      :pole_inside => "it seems to hold a pole"
+    }
+  }
+}
+
 pub type Split = parts(Survey, Survey) | refused(Reason)
 
 pub fn split<E>(f: fn(Complex) -> Complex fails E, parent: Survey, max_step: F64) -> Split fails E {

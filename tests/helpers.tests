@@ -1,4 +1,4 @@
-import zeros { Complex, Rectangle }
+import zeros { Complex, Findings, Rectangle }
 
 // The square about the origin that reaches this far along each axis.
 pub fn square(reach: F64) -> Rectangle {
@@ -10,4 +10,30 @@ pub fn product(roots: [Complex], z: Complex) -> Complex {
   var value = Complex(1.0, 0.0)
   for root in roots { value = value * (z - root) }
   value
+}
+
+// Judges findings against the true zeros in the region, which are listed as often as they repeat.
+// Each has to be in exactly one reported box, whose count is right.
+pub fn expect_accounted_for(found: Findings, roots: [Complex], tolerance: F64) {
+  expect found.count == roots.size
+  expect found.zeros.sum(zero => zero.multiplicity) + found.unresolved.sum(left => left.count)
+    == roots.size
+
+  for zero in found.zeros {
+    inside = roots.filter(root => zero.box.contains(root))
+    expect inside.size == zero.multiplicity
+    expect inside.all(root => (root - zero.at).abs() <= tolerance)
+  }
+
+  for left in found.unresolved {
+    expect roots.count(root => left.box.contains(root)) == left.count
+  }
+
+  boxes = found.zeros.map(zero => zero.box) + found.unresolved.map(left => left.box)
+  expect roots.all(root => boxes.count(box => box.contains(root)) == 1)
+}
+
+pub fn expect_located(found: Findings, roots: [Complex], tolerance: F64) {
+  expect found.unresolved == []
+  expect_accounted_for(found, roots, tolerance)
 }

@@ -1,0 +1,101 @@
+import math { pi }
+import zeros { Complex, Rectangle }
+import ./helpers { expect_accounted_for, expect_located, product, square }
+
+test "a region without zeros has nothing to report" {
+  expect_located(zeros.find(z => z.exp(), square(3.0), 1e-9), [], 1e-9)
+}
+
+// The first is on both of the lines that would halve the region.
+test "the sine's zeros are found, in order" {
+  found = zeros.find(z => z.sin(), square(7.0), 1e-10)
+  expect_located(found, [0.0, -pi, pi, -2 * pi, 2 * pi].map(re => Complex(re, 0.0)), 1e-10)
+  expect found.zeros.map(zero => zero.at.re).is_sorted()
+}
+
+test "repeated zeros are recognized" {
+  a = Complex(-0.5, 0.25)
+  b = Complex(0.0, 0.0)
+  c = Complex(0.3, -0.7)
+  roots = [a, a, b, c, c, c, c, c]
+  found = zeros.find(z => product(roots, z), square(1.0), 1e-10)
+  expect_located(found, roots, 1e-10)
+  expect found.zeros.map(zero => zero.multiplicity) == [2, 1, 5]
+}
+
+test "the tolerance decides whether two close zeros are told apart" {
+  roots = [Complex(0.3, 0.2), Complex(0.3 + 1e-8, 0.2)]
+  (tolerance, multiplicities) = each((1e-10, [1, 1].list()), (1e-5, [2].list()))
+  found = zeros.find(z => product(roots, z), square(1.0), tolerance)
+  expect_located(found, roots, tolerance)
+  expect found.zeros.map(zero => zero.multiplicity) == multiplicities
+}
+
+test "a zero just inside the boundary is found, and its neighbor outside isn't" {
+  gap = each(1e-4, 1e-12)
+  roots = [Complex(1 - gap, 0.3), Complex(1 + 3 * gap, 0.3)]
+  expect_located(zeros.find(z => product(roots, z), square(1.0), 1e-9), roots[..1], 1e-9)
+}
+
+// Multiplied out, (z - 1)^3 is nothing but rounding error within about 1e-5 of its zero.
+test "a zero that rounding blurs is left in a small unresolved box" {
+  found = zeros.find(z => (((z - 3) * z + 3) * z - 1) * (z + 0.5), square(2.0), 1e-10)
+  one = Complex(1.0, 0.0)
+  expect_accounted_for(found, [Complex(-0.5, 0.0), one, one, one], 1e-10)
+  expect found.unresolved is [left]
+    and left.count == 3
+    and left.reason == :no_clear_line
+    and left.box.width() < 1e-3
+}
+
+test "a tolerance finer than the floats leaves the zero unresolved" {
+  root = Complex(0.3, 0.4)
+  found = zeros.find(z => z - root, square(1.0), 1e-30)
+  expect_accounted_for(found, [root], 1e-30)
+  expect found.unresolved is [left] and left.box.width() < 1e-13
+}
+
+test "a pole that comes to light is reported" {
+  found = zeros.find(z => (z - 0.5) * (z - 0.6) * (z - 0.7) / (z + 0.5), square(1.0), 1e-9)
+  expect found.zeros == []
+  expect found.unresolved is [left] and left.count == 2 and left.reason == :pole_inside
+}
+
+test "a bad tolerance is refused" {
+  tolerance = each(0.0, -1.0, F64.nan(), F64.infinity())
+  expect zeros.find(z => z, square(1.0), tolerance) fails :bad_tolerance
+}
+
+data Stop {}
+
+test "the function's own failure ends the search" {
+  expect zeros.find(
+    z => if z.abs() < 0.5 { fail Stop {} } else { z },
+    square(1.0),
+    1e-9,
+  ) fails Stop {}
+}
+
+// On so coarse a grid, roots often repeat, and often lie on a dividing line.
+type GridLine = Int where -5 <= it <= 5
+
+test "a polynomial's roots are found without leaving the region" (
+  points: List<(GridLine, GridLine)>,
+  is_wide: Bool,
+) {
+  roots = points.first_items(10).map(((re, im)) => Complex(F64(re), F64(im)))
+  region = if is_wide {
+    Rectangle { left: -40.5, right: 40.5, bottom: -0.5, top: 1.5 }
+  } else {
+    square(4.5)
+  }
+
+  var has_left = false
+  found = zeros.find(z => {
+    if not region.contains(z) { has_left = true }
+    product(roots, z)
+  }, region, 1e-6)
+
+  expect_located(found, roots.filter(root => region.contains(root)), 1e-6)
+  expect not has_left
+}
