@@ -63,3 +63,15 @@ internal spec fn Rectangle.is_tiled_by(self, low: Rectangle, high: Rectangle) ->
 internal fn Rectangle.is_within(self, distance: F64, z: Complex) -> Bool {
   @corners().all(corner => (corner - z).abs() <= distance)
 }
+
+// The point of the rectangle that's nearest to z.
+internal fn Rectangle.nearest(self, z: Complex) -> Complex {
+  Complex(z.re.clamp(@left, @right), z.im.clamp(@bottom, @top))
+}
+
+// The part of the rectangle that's at most `reach` from z along each axis.
+internal fn Rectangle.around(self, z: Complex, reach: F64) -> Rectangle {
+  low = @nearest(z - Complex(reach, reach))
+  high = @nearest(z + Complex(reach, reach))
+  Rectangle { left: low.re, right: high.re, bottom: low.im, top: high.im }
+}

@@ -1,9 +1,12 @@
 // Divides a region until each of its zeros is located, or is in a box that can't be divided.
 
 import ./complex { Complex }
+import ./polish { polish }
+import ./problem { Problem }
 import ./rectangle { Rectangle }
 import ./split { Reason, split }
-import ./winding { Survey }
+import ./walk { Pace }
+import ./winding { Survey, survey }
 
 // Exactly `multiplicity` zeros were counted in `box`, all of which is within the tolerance of `at`.
 pub data Zero { at: Complex, multiplicity: Int, box: Rectangle }
@@ -19,25 +22,41 @@ pub data Findings {
   unresolved: List<Unresolved>,
 }
 
+// A box that's still to be searched. It's worth polishing if it has one zero, or if the split that
+// made it left all the zeros together, as every split does to a repeated one.
+data Task { survey: Survey, is_worth_polishing: Bool }
+
+fn Task.of(part: Survey, parent: Survey) -> Task {
+  Task { survey: part, is_worth_polishing: part.count == 1 or part.count == parent.count }
+}
+
 pub fn search<E>(
   f: fn(Complex) -> Complex fails E,
   whole: Survey,
   tolerance: F64,
   max_step: F64,
 ) -> Findings fails E {
-  var zeros = List<Zero>(), unresolved = List<Unresolved>(), pending: List<Survey> = [whole]
-  while pending.pop() is some(next) {
+  var zeros = List<Zero>(), unresolved = List<Unresolved>()
+  var pending: List<Task> = [Task.of(whole, whole)]
+  while pending.pop() is some(task) {
+    next = task.survey
     if next.count == 0 { continue }
-    center = next.box.center()
-    if next.box.is_within(tolerance, center) {
-      zeros.push(Zero { at: center, multiplicity: next.count, box: next.box })
+
+    polished = if task.is_worth_polishing {
+      polished_zero(f, next, tolerance, max_step)
+    } else {
+      none
+    }
+
+    if (polished else zero_at(next.box.center(), next, tolerance)) is some(zero) {
+      zeros.push(zero)
       continue
     }
 
     match split(f, next, max_step) {
       :parts(low, high) => {
-        pending.push(high)
-        pending.push(low)
+        pending.push(Task.of(high, next))
+        pending.push(Task.of(low, next))
       }
       :refused(reason) => unresolved.push(Unresolved { box: next.box, count: next.count, reason })
     }
@@ -45,4 +64,26 @@ pub fn search<E>(
 
   zeros.sort_by(zero => (zero.at.re, zero.at.im))
   Findings { count: whole.count, zeros, unresolved }
+}
+
+// Polishes a box's zeros to one point, and confirms it by finding them all in a small box round it.
+fn polished_zero<E>(
+  f: fn(Complex) -> Complex fails E,
+  outer: Survey,
+  tolerance: F64,
+  max_step: F64,
+) -> Zero? fails E {
+  at = try polish(f, outer, tolerance)
+
+  // The corners of this box are just within the tolerance.
+  box = outer.box.around(at, 0.68 * tolerance)
+  if not box.is_proper() { return none }
+  inner = survey(f, box, Pace { max_step }) catch Problem(_) { return none }
+  if inner.count == outer.count { zero_at(at, inner, tolerance) } else { none }
+}
+
+// Reports a box's zeros as one at `at`, if that's near enough to them wherever in the box they are.
+fn zero_at(at: Complex, counted: Survey, tolerance: F64) -> Zero? {
+  if not counted.box.is_within(tolerance, at) { return none }
+  Zero { at, multiplicity: counted.count, box: counted.box }
 }

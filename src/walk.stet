@@ -43,12 +43,17 @@ fn Pace.shortest_step(self, at: Complex) -> F64 {
 
 pub type Walk {
   pace: Pace,
+  origin: Complex,
+  size: F64,
   at: Complex,
   logarithm: Complex,
   next_length: F64,
   pub readonly steps: Int = 0,
   // How far the function's value has turned about the origin, in radians.
   pub readonly angle: F64 = 0.0,
+  // The integral of z d(ln f). So that it can't overflow, z is taken from `origin` in units of
+  // `size`.
+  moment: Complex = Complex(0.0, 0.0),
 }
 
 // A step that was taken, and how much the logarithm changed over it.
@@ -57,7 +62,14 @@ data Step { length: F64, change: Complex }
 // Begins a walk whose lines will be about `size` long.
 pub fn Walk.start<E>(f: fn(Complex) -> Complex fails E, at: Complex, size: F64, pace: Pace) -> Walk
     fails Problem | E {
-  Walk { pace, at, logarithm: sample(f, at), next_length: size * first_step_share }
+  Walk {
+    pace,
+    origin: at,
+    size,
+    at,
+    logarithm: sample(f, at),
+    next_length: size * first_step_share,
+  }
 }
 
 // Walks on to `end`, which has to be straight across, up or down.
@@ -77,12 +89,16 @@ pub fn Walk.go_to<E>(edit self, f: fn(Complex) -> Complex fails E, end: Complex)
     if strain > 1 { continue }
 
     @angle += step.change.im
+    @moment += (@at - @origin + (next - @at) / 2) / @size * step.change
     @steps += 1
     @at = next
     @logarithm = logarithm
     previous = step
   }
 }
+
+// Estimates the mean of the zeros inside a walk that has come back to its start.
+pub fn Walk.centroid(self) -> Complex { @origin + @moment / Complex(0.0, @angle) * @size }
 
 // How long this step is, as a share of the longest that can be trusted.
 fn Step.strain(self, previous: Step?) -> F64 {

@@ -16,6 +16,8 @@ pub data Survey {
   box: Rectangle,
   // Its zeros, less its poles.
   count: Int,
+  // Roughly the mean of its zeros, if it has any.
+  centroid: Complex,
   mean_step: F64,
 }
 
@@ -25,7 +27,9 @@ pub fn survey<E>(f: fn(Complex) -> Complex fails E, box: Rectangle, pace: Pace) 
   var walk = Walk.start(f, corners[3], box.longer_side(), pace)
   for corner in corners { walk.go_to(f, corner) }
   count = (walk.angle / tau).round().to_int() else panic("each step turns by less than a radian")
-  Survey { box, count, mean_step: (box.width() / 2 + box.height() / 2) / F64(walk.steps) * 4 }
+  centroid = if count > 0 { walk.centroid() } else { box.center() }
+  steps = F64(walk.steps)
+  Survey { box, count, centroid, mean_step: 2 * (box.width() / steps + box.height() / steps) }
 }
 
 // Surveys the caller's region. No larger box vouches for this count, so it's taken more and more

@@ -1,0 +1,46 @@
+import zeros { Complex, Rectangle }
+import ./helpers { expect_located, square }
+
+test "a simple zero is polished far beyond a loose tolerance" {
+  found = zeros.find(z => z.exp() - 2, square(3.0), 1e-3)
+  expect found.zeros is [zero] and (zero.at - F64(2).ln()).abs() < 1e-15
+}
+
+// Splitting alone would take some 10,000 calls.
+test "a zero takes a few hundred calls, however often it's repeated" {
+  times = each(1, 2, 3, 7)
+  root = Complex(0.31, -0.47)
+  var calls = 0
+  found = zeros.find(z => {
+    calls += 1
+    (z - root).sin().powi(times) * z.exp()
+  }, square(1.0), 1e-12)
+
+  expect_located(found, List.filled(times, root), 1e-12)
+  expect found.zeros is [zero] and (zero.at - root).abs() < 1e-15
+  expect calls < 300 + 150 * times
+}
+
+// Their mean is a zero too, so polishing stops there at once, and only the count can object.
+test "distinct zeros aren't mistaken for a repeated one" {
+  roots = [Complex(-1e-6, 0.0), Complex(0.0, 0.0), Complex(1e-6, 0.0)]
+  found = zeros.find(z => z * (z - 1e-6) * (z + 1e-6), square(1.0), 1e-9)
+  expect_located(found, roots, 1e-9)
+  expect found.zeros.size == 3
+}
+
+test "a zero is found at any scale" {
+  size = each(1e-290, 1e-30, 1e30, 8e307)
+  root = Complex(0.3, -0.6) * size
+  found = zeros.find(z => (z / size - root / size).sin(), square(size), size * 1e-12)
+  expect_located(found, [root], size * 1e-12)
+}
+
+test "a zero is found in a sliver of a region" {
+  sliver = Rectangle { left: 0.0, right: 1e3, bottom: -1e-9, top: 1e-9 }
+  expect_located(
+    zeros.find(z => (z - 7) * (z - 500), sliver, 1e-6),
+    [Complex(7.0, 0.0), Complex(500.0, 0.0)],
+    1e-6,
+  )
+}
