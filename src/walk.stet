@@ -26,6 +26,14 @@ const usual_growth = 1.5
 // However flat the function looks, a line gets at least this many steps.
 const steps_per_line = 8.0
 
+// Where rounding makes a function jump by just under the limits, the steps shrink to the gaps
+// between the jumps, and the walk would crawl for billions of them. So the last steps of each
+// period have stricter limits. A smooth function only takes shorter steps there, but such jumps end
+// the walk.
+const strict_period = 256
+const strict_steps = 32
+const strictness = 3.0
+
 // How carefully to walk.
 pub data Pace {
   max_step: F64,
@@ -81,7 +89,8 @@ pub fn Walk.go_to<E>(edit self, f: fn(Complex) -> Complex fails E, end: Complex)
     next = toward(@at, end, max(min(@next_length, longest), shortest))
     logarithm = sample(f, next)
     step = Step { length: (next - @at).abs(), change: log_change(@logarithm, logarithm) }
-    strain = step.strain(previous) * @pace.fineness
+    is_strict = @steps % strict_period >= strict_period - strict_steps
+    strain = step.strain(previous) * @pace.fineness * if is_strict { strictness } else { 1.0 }
 
     growth = if @steps < starting_steps { starting_growth } else { usual_growth }
     @next_length = step.length * (target_strain / strain).clamp(0.25, growth)

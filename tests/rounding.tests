@@ -1,0 +1,62 @@
+// Functions whose values are mostly rounding error near their zeros.
+
+import zeros { Complex, Rectangle }
+import ./helpers { expect_accounted_for }
+
+// Each has a zero at the origin that's repeated this often, and is worked out by cancellation.
+table Cancelling | multiplicity: Int {
+  short_series   | 2
+  long_series    | 4
+  exponentials   | 2
+}
+
+fn Cancelling.value(self, z: Complex) -> Complex {
+  match self {
+    :short_series => z.exp() - 1 - z
+    :long_series => z.exp() - 1 - z - z * z / 2 - z * z * z / 6
+    :exponentials => z.exp() + (2 * z).exp() - 2 * (1.5 * z).exp()
+  }
+}
+
+data TooManyCalls {}
+
+fn search(f: Cancelling, left: F64, bottom: F64, tolerance: F64) -> zeros.Findings {
+  var calls = 0
+  zeros.find(
+    z => {
+      calls += 1
+      if calls > 30_000 { fail TooManyCalls {} }
+      f.value(z)
+    },
+    Rectangle { left, right: 1.0, bottom, top: 1.0 },
+    tolerance,
+  )
+}
+
+// Each of these once took over a million calls.
+test "a walk doesn't crawl through rounding error" {
+  (f, left, bottom) = each(
+    (Cancelling.long_series, -0.011, -0.881),
+    (Cancelling.short_series, -0.468, -0.261),
+    (Cancelling.exponentials, -0.863, -0.525),
+  )
+
+  found = search(f, left, bottom, 1e-12)
+  expect found.unresolved is [blurred] and blurred.count == f.multiplicity
+  expect search(:long_series, -0.859, 0.000318, 1e-12) fails zeros.Problem.zero_or_jump(_)
+}
+
+type Thousandths = Int where 10 <= it <= 999
+type Digits = Int where 1 <= it <= 12
+
+test "rounding error never passes for a zero" (
+  f: Cancelling,
+  left: Thousandths,
+  bottom: Thousandths,
+  digits: Digits,
+) {
+  tolerance = F64(10).powi(-digits)
+  found = search(f, -F64(left) / 1000, -F64(bottom) / 1000, tolerance)
+  expect_accounted_for(found, List.filled(f.multiplicity, Complex(0.0, 0.0)), tolerance)
+  if digits * f.multiplicity <= 12 { expect found.unresolved == [] }
+}
