@@ -3,6 +3,7 @@
 pub module
 
 import ./src/complex
+import ./src/findings
 import ./src/problem
 import ./src/rectangle
 import ./src/search
@@ -12,9 +13,9 @@ import ./src/winding
 pub type Complex = complex.Complex
 pub type Rectangle = rectangle.Rectangle
 pub type Problem = problem.Problem
-pub type Findings = search.Findings
-pub type Zero = search.Zero
-pub type Unresolved = search.Unresolved
+pub type Findings = findings.Findings
+pub type Zero = findings.Zero
+pub type Unresolved = findings.Unresolved
 pub type Reason = split.Reason
 
 // Returns how many zeros `f` has in the region, with each counted as often as it's repeated. `f`
@@ -39,6 +40,14 @@ pub fn find<E>(
   tolerance: F64,
   max_step: F64 = F64.infinity(),
 ) -> Findings fails Problem | E {
+  claim if succeeds {
+    last winding.survey_region(region: region) returned whole and whole.count == result.count
+  }
+
+  claim if succeeds { result.adds_up() }
+  claim if succeeds { result.is_in(region) and result.is_precise(tolerance) }
+  claim if succeeds { result.has_no_overlap() }
+
   if not (tolerance > 0 and tolerance.is_finite()) { fail :bad_tolerance }
   search.search(f, winding.survey_region(f, region, max_step), tolerance, max_step)
 }

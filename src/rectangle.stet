@@ -22,6 +22,8 @@ pub fn Rectangle.is_proper(self) -> Bool {
 
 // The boundary counts as part of the rectangle.
 pub fn Rectangle.contains(self, z: Complex) -> Bool {
+  claim result == @encloses(Rectangle { left: z.re, right: z.re, bottom: z.im, top: z.im })
+
   @left <= z.re <= @right and @bottom <= z.im <= @top
 }
 
@@ -71,7 +73,20 @@ internal fn Rectangle.nearest(self, z: Complex) -> Complex {
 
 // The part of the rectangle that's at most `reach` from z along each axis.
 internal fn Rectangle.around(self, z: Complex, reach: F64) -> Rectangle {
+  claim if @has_area() and result.has_area() { @encloses(result) }
+
   low = @nearest(z - Complex(reach, reach))
   high = @nearest(z + Complex(reach, reach))
   Rectangle { left: low.re, right: high.re, bottom: low.im, top: high.im }
+}
+
+internal spec fn Rectangle.has_area(self) -> Bool { @left < @right and @bottom < @top }
+
+internal spec fn Rectangle.encloses(self, inner: Rectangle) -> Bool {
+  @left <= inner.left and inner.right <= @right and @bottom <= inner.bottom and inner.top <= @top
+}
+
+// Whether z is inside the rectangle, and not on its boundary.
+internal spec fn Rectangle.surrounds(self, z: Complex) -> Bool {
+  @left < z.re < @right and @bottom < z.im < @top
 }

@@ -1,26 +1,12 @@
 // Divides a region until each of its zeros is located, or is in a box that can't be divided.
 
 import ./complex { Complex }
+import ./findings { Findings, Unresolved, Zero, boxes_round }
 import ./polish { polish }
 import ./problem { Problem }
-import ./rectangle { Rectangle }
-import ./split { Reason, split }
+import ./split { split }
 import ./walk { Pace }
 import ./winding { Survey, survey }
-
-// Exactly `multiplicity` zeros were counted in `box`, all of which is within the tolerance of `at`.
-pub data Zero { at: Complex, multiplicity: Int, box: Rectangle }
-
-// A box whose zeros were counted, but couldn't be located to within the tolerance.
-pub data Unresolved { box: Rectangle, count: Int, reason: Reason }
-
-pub data Findings {
-  // The count for the whole region, which the multiplicities and the unresolved counts add up to.
-  count: Int,
-  // In order of real part, and then of imaginary part.
-  zeros: List<Zero>,
-  unresolved: List<Unresolved>,
-}
 
 // A box that's still to be searched. It's worth polishing if it has one zero, or if the split that
 // made it left all the zeros together, as every split does to a repeated one.
@@ -36,9 +22,32 @@ pub fn search<E>(
   tolerance: F64,
   max_step: F64,
 ) -> Findings fails E {
+  proved require whole.count >= 0 and whole.box.has_area()
+
+  claim if succeeds { result.count == whole.count and result.adds_up() }
+  claim if succeeds { result.is_in(whole.box) and result.is_precise(tolerance) }
+  claim if succeeds { result.has_no_overlap() }
+
   var zeros = List<Zero>(), unresolved = List<Unresolved>()
   var pending: List<Task> = [Task.of(whole, whole)]
   while pending.pop() is some(task) {
+    invariant zeros.sum(zero => zero.multiplicity)
+        + unresolved.sum(rest => rest.count)
+        + pending.sum(each => each.survey.count)
+      == whole.count
+    invariant every each in pending {
+      each.survey.count >= 0 and each.survey.box.has_area() and whole.box.encloses(each.survey.box)
+    }
+
+    invariant every zero in zeros {
+      zero.multiplicity >= 1 and whole.box.encloses(zero.box) and zero.is_precise(tolerance)
+    }
+
+    invariant every rest in unresolved { rest.count >= 1 and whole.box.encloses(rest.box) }
+    invariant every z: Complex {
+      boxes_round(z, zeros, unresolved) + pending.count(each => each.survey.box.surrounds(z)) <= 1
+    }
+
     next = task.survey
     if next.count == 0 { continue }
 
@@ -73,6 +82,12 @@ fn polished_zero<E>(
   tolerance: F64,
   max_step: F64,
 ) -> Zero? fails E {
+  proved require outer.box.has_area()
+
+  claim if succeeds and result is some(zero) {
+    zero.multiplicity == outer.count and outer.box.encloses(zero.box) and zero.is_precise(tolerance)
+  }
+
   at = try polish(f, outer, tolerance)
 
   // The corners of this box are just within the tolerance.
@@ -84,6 +99,6 @@ fn polished_zero<E>(
 
 // Reports a box's zeros as one at `at`, if that's near enough to them wherever in the box they are.
 fn zero_at(at: Complex, counted: Survey, tolerance: F64) -> Zero? {
-  if not counted.box.is_within(tolerance, at) { return none }
+  if not (counted.box.contains(at) and counted.box.is_within(tolerance, at)) { return none }
   Zero { at, multiplicity: counted.count, box: counted.box }
 }

@@ -23,6 +23,8 @@ pub data Survey {
 
 pub fn survey<E>(f: fn(Complex) -> Complex fails E, box: Rectangle, pace: Pace) -> Survey
     fails Problem | E {
+  claim if succeeds { identical(result.box, box) }
+
   corners = box.corners()
   var walk = Walk.start(f, corners[3], box.longer_side(), pace)
   for corner in corners { walk.go_to(f, corner) }
@@ -39,6 +41,10 @@ pub fn survey_region<E>(
   region: Rectangle,
   max_step: F64,
 ) -> Survey fails Problem | E {
+  claim if succeeds {
+    identical(result.box, region) and region.is_proper() and result.count >= 0
+  }
+
   if not region.is_proper() { fail :bad_region }
   if not (max_step > 0) { fail :bad_max_step }
 

@@ -1,0 +1,51 @@
+// What a search returns, and the rules that it's proved to meet.
+
+import ./complex { Complex }
+import ./rectangle { Rectangle }
+import ./split { Reason }
+
+// Exactly `multiplicity` zeros were counted in `box`, all of which is within the tolerance of `at`.
+pub data Zero { at: Complex, multiplicity: Int, box: Rectangle }
+
+// A box whose zeros were counted, but couldn't be located to within the tolerance.
+pub data Unresolved { box: Rectangle, count: Int, reason: Reason }
+
+pub data Findings {
+  // The count for the whole region, which the multiplicities and the unresolved counts add up to.
+  count: Int,
+  // In order of real part, and then of imaginary part.
+  zeros: List<Zero>,
+  unresolved: List<Unresolved>,
+}
+
+// Every zero of the region's count is reported, and every report is of at least one zero.
+pub spec fn Findings.adds_up(self) -> Bool {
+  @zeros.sum(zero => zero.multiplicity) + @unresolved.sum(rest => rest.count) == @count
+    and (every zero in @zeros { zero.multiplicity >= 1 })
+    and (every rest in @unresolved { rest.count >= 1 })
+}
+
+pub spec fn Findings.is_in(self, region: Rectangle) -> Bool {
+  (every zero in @zeros { region.encloses(zero.box) and region.contains(zero.at) })
+    and (every rest in @unresolved { region.encloses(rest.box) })
+}
+
+pub spec fn Findings.is_precise(self, tolerance: F64) -> Bool {
+  every zero in @zeros { zero.is_precise(tolerance) }
+}
+
+// The zero is in its box, and no corner of that is further away than the tolerance.
+internal spec fn Zero.is_precise(self, tolerance: F64) -> Bool {
+  @box.contains(@at) and every re in [@box.left, @box.right] {
+    every im in [@box.bottom, @box.top] { (re - @at.re).hypot(im - @at.im) <= tolerance }
+  }
+}
+
+// No point is inside two of the reported boxes.
+pub spec fn Findings.has_no_overlap(self) -> Bool {
+  every z: Complex { boxes_round(z, @zeros, @unresolved) <= 1 }
+}
+
+internal spec fn boxes_round(z: Complex, zeros: [Zero], unresolved: [Unresolved]) -> Int {
+  zeros.count(zero => zero.box.surrounds(z)) + unresolved.count(rest => rest.box.surrounds(z))
+}
