@@ -1,7 +1,9 @@
 // A zero just inside the region, with a pole just outside. From a little way off, the two cancel.
 
+import math { tau }
+import random
 import zeros { Complex, Rectangle }
-import ./helpers { expect_located, square }
+import ./helpers { expect_located, product, square }
 
 // Counting and locating both have to give just these zeros, without leaving the region.
 fn expect_found(f: fn(Complex) -> Complex, region: Rectangle, roots: [Complex], tolerance: F64) {
@@ -53,4 +55,138 @@ test "a sharp resonance's reflection has its zero found" {
   root = Complex(4.3, 0.001)
   region = Rectangle { left: 0.0, right: 10.0, bottom: 0.0, top: 1.0 }
   expect_found(z => (z - root) / (z - root.conj()), region, [root], 1e-9)
+}
+
+// The rest of the function, which has no zeros or poles.
+type Background = flat | turning | bending
+
+fn Background.value(self, rate: Complex, z: Complex) -> Complex {
+  match self {
+    :flat => Complex(1.0, 0.0)
+    :turning => (rate * z).exp()
+    :bending => (rate * z * z / 8).exp()
+  }
+}
+
+// A function whose zeros and poles are known, in a region whose longer side is 1.
+data Scene {
+  region: Rectangle,
+  roots: List<Complex>,
+  poles: List<Complex>,
+  background: Background,
+  rate: Complex,
+}
+
+fn Scene.value(self, z: Complex) -> Complex {
+  product(@roots, z) / product(@poles, z) * @background.value(@rate, z)
+}
+
+fn Scene.roots_inside(self) -> List<Complex> { @roots.filter(root => @region.contains(root)) }
+
+fn polar(length: F64, angle: F64) -> Complex { Complex(0.0, angle).exp() * length }
+
+// A share from 0 to 1, which is often very near one end.
+fn draw_share(edit rng: random.Rng) -> F64 {
+  share = if rng.below(2) == 0 { rng.float() } else { F64(10).pow(-5 * rng.float()) }
+  if rng.below(2) == 0 { share } else { 1 - share }
+}
+
+// Draws a region of any shape, with a zero anywhere along its boundary and this many poles outside,
+// each `gap` from that zero. The other poles come with zeros that cancel all that they can of the
+// first pair's trace. Up to three plain zeros are anywhere.
+fn draw_scene(edit rng: random.Rng, gap: F64, pole_count: PoleCount) -> Scene {
+  loop {
+    shorter = draw_share(edit rng)
+    (width, height) = if rng.below(2) == 0 { (1.0, shorter) } else { (shorter, 1.0) }
+    corner = Complex(-rng.float(), -rng.float())
+    region = Rectangle {
+      left: corner.re,
+      right: corner.re + width,
+      bottom: corner.im,
+      top: corner.im + height,
+    }
+
+    side = rng.below(4)
+    from = region.corners()[side]
+    to = region.corners()[(side + 1) % 4]
+    inward = Complex.i().powi(side + 1)
+    root = from + (to - from) * draw_share(edit rng) + inward * gap * draw_share(edit rng)
+    offsets = List.filled_by(pole_count, _ => polar(gap, tau * rng.float()))
+    poles = offsets.map(offset => root + offset)
+    var roots = cancelling_roots(offsets).map(offset => root + offset)
+    for _ in 0..rng.below(4) {
+      roots.push(corner + Complex(width * rng.float(), height * rng.float()))
+    }
+
+    if not region.contains(root) or poles.any(pole => region.contains(pole)) { continue }
+
+    // The rule only covers zeros that are this far from every pole.
+    if roots.any(z => region.contains(z) and poles.any(pole => (z - pole).abs() < 0.999 * gap)) {
+      continue
+    }
+
+    background = Background.all[rng.below(3)]
+    rate = polar(F64(200).pow(rng.float()), tau * rng.float())
+    return Scene { region, roots, poles, background, rate }
+  }
+}
+
+type PoleCount = Int where 1 <= it <= 3
+
+// The roots of the polynomial that's 0 at 0, and differs by a constant from the one with these
+// roots.
+fn cancelling_roots(poles: [Complex]) -> List<Complex> {
+  origin = Complex(0.0, 0.0)
+  match poles {
+    [a, b] => [origin, a + b]
+    [a, b, c] => {
+      sum = a + b + c
+      spread = (sum * sum - 4 * (a * b + b * c + c * a)).sqrt()
+      [origin, (sum + spread) / 2, (sum - spread) / 2]
+    }
+    else => [origin]
+  }
+}
+
+type Magnitude = Int where -200 <= it <= 200
+
+test "poles outside don't hide a zero that's 1/10,000 of the longer side from them" (
+  seed: u64,
+  pole_count: PoleCount,
+  magnitude: Magnitude,
+) {
+  var rng = random.new(seed)
+  gap = if rng.below(4) > 0 { 1e-4 } else { 1e-4 * F64(100).pow(rng.float()) }
+  scene = draw_scene(edit rng, gap, pole_count)
+  size = F64(10).powi(magnitude)
+  region = Rectangle {
+    left: scene.region.left * size,
+    right: scene.region.right * size,
+    bottom: scene.region.bottom * size,
+    top: scene.region.top * size,
+  }
+
+  roots = scene.roots_inside().map(root => root * size)
+  expect_found(z => scene.value(z / size), region, roots, 1e-11 * size)
+}
+
+// With its denominator cleared, the function has the same zeros and no poles to hide them.
+test "a delayed system with 0.3% damping has the zeros of its cleared form" (seed: u64) {
+  var rng = random.new(seed)
+  frequency = 1 + rng.float()
+  gain = 0.06 * (rng.float() - 0.5)
+  delay = 3 * rng.float()
+  cleared = zeros.find(
+    s => s * s + 0.006 * frequency * s + frequency * frequency + gain * (-s * delay).exp(),
+    right_half(10.0),
+    1e-11,
+  )
+
+  expect cleared.unresolved == []
+  expect_found(
+    s => 1 + gain * (-s * delay).exp() / (s * s + 0.006 * frequency * s + frequency * frequency),
+    right_half(10.0),
+    cleared.zeros.map(zero => zero.at),
+    1e-9,
+  )
 }
