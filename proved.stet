@@ -8,6 +8,6 @@ pub port AnyFunction {
 
 pub data Failed {}
 
-pub fn find_for_any_function(region: Rectangle, tolerance: F64, max_step: F64) -> Findings {
+pub fn find_for_any_function(region: Rectangle, tolerance: F64, max_step: F64?) -> Findings {
   zeros.find(z => AnyFunction.value(z) else fail Failed {}, region, tolerance, max_step)
 }

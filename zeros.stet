@@ -21,13 +21,12 @@ pub type Reason = split.Reason
 // Returns how many zeros `f` has in the region, with each counted as often as it's repeated. `f`
 // has to be analytic in the region and on its boundary. If it fails, so does this call.
 //
-// Samples are taken closer together wherever `f` changes quickly. If it has a feature so narrow
-// that nothing shows a little way off, pass that feature's width as `max_step`.
-pub fn count<E>(
-  f: fn(Complex) -> Complex fails E,
-  region: Rectangle,
-  max_step: F64 = F64.infinity(),
-) -> Int fails Problem | E {
+// Samples are taken closer together wherever `f` changes quickly. With no `max_step`, a simple pole
+// outside doesn't hide a simple zero that's at least 1/10,000 of the region's longer side from it.
+// For a closer pair, or another feature so narrow that nothing shows a little way off, pass its
+// width as `max_step`. Any `max_step` replaces that rule, so an infinite one is the cheapest.
+pub fn count<E>(f: fn(Complex) -> Complex fails E, region: Rectangle, max_step: F64? = none) -> Int
+    fails Problem | E {
   winding.survey_region(f, region, max_step).count
 }
 
@@ -38,7 +37,7 @@ pub fn find<E>(
   f: fn(Complex) -> Complex fails E,
   region: Rectangle,
   tolerance: F64,
-  max_step: F64 = F64.infinity(),
+  max_step: F64? = none,
 ) -> Findings fails Problem | E {
   claim if succeeds {
     last winding.survey_region(region: region) returned whole and whole.count == result.count
@@ -49,5 +48,6 @@ pub fn find<E>(
   claim if succeeds { result.has_no_overlap() }
 
   if not (tolerance > 0 and tolerance.is_finite()) { fail :bad_tolerance }
-  search.search(f, winding.survey_region(f, region, max_step), tolerance, max_step)
+  whole = winding.survey_region(f, region, max_step)
+  search.search(f, whole, tolerance, winding.region_pace(region, max_step))
 }

@@ -20,7 +20,7 @@ pub fn search<E>(
   f: fn(Complex) -> Complex fails E,
   whole: Survey,
   tolerance: F64,
-  max_step: F64,
+  region_pace: Pace,
 ) -> Findings fails E {
   proved require whole.count >= 0 and whole.box.has_area()
 
@@ -52,7 +52,7 @@ pub fn search<E>(
     if next.count == 0 { continue }
 
     polished = if task.is_worth_polishing {
-      polished_zero(f, next, tolerance, max_step)
+      polished_zero(f, next, tolerance, region_pace.max_step)
     } else {
       none
     }
@@ -62,7 +62,7 @@ pub fn search<E>(
       continue
     }
 
-    match split(f, next, max_step) {
+    match split(f, next, region_pace) {
       :parts(low, high) => {
         pending.push(Task.of(high, next))
         pending.push(Task.of(low, next))

@@ -37,7 +37,8 @@ pub Reason is Shown {
 
 pub type Split = parts(Survey, Survey) | refused(Reason)
 
-pub fn split<E>(f: fn(Complex) -> Complex fails E, parent: Survey, max_step: F64) -> Split fails E {
+pub fn split<E>(f: fn(Complex) -> Complex fails E, parent: Survey, region_pace: Pace) -> Split
+    fails E {
   claim if succeeds and result is :parts(low, high) {
     low.count + high.count == parent.count
       and low.count >= 0
@@ -45,6 +46,9 @@ pub fn split<E>(f: fn(Complex) -> Complex fails E, parent: Survey, max_step: F64
       and parent.box.is_tiled_by(low.box, high.box)
   }
 
+  // A pole outside can only lower a part's count, and then the counts don't add up. So the parts
+  // don't pay to look out for pairs until that has happened.
+  max_step = region_pace.max_step
   var reason = Reason.no_clear_line, pace = Pace { max_step }
   for moves, share in line_shares {
     (low_box, high_box) = parent.box.cut(share) else continue
@@ -66,7 +70,7 @@ pub fn split<E>(f: fn(Complex) -> Complex fails E, parent: Survey, max_step: F64
     }
 
     reason = :counts_disagree
-    pace.fineness *= 1.5
+    pace = Pace { ..region_pace, fineness: pace.fineness * 1.5 }
   }
 
   :refused(reason)

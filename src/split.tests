@@ -1,8 +1,8 @@
 const square = Rectangle { left: -1.0, right: 1.0, bottom: -1.0, top: 1.0 }
-const any_step = F64.infinity()
+const any_step = Pace { max_step: F64.infinity() }
 
 fn split_square(f: fn(Complex) -> Complex) -> Split {
-  split(f, survey(f, square, Pace { max_step: any_step }), any_step)
+  split(f, survey(f, square, any_step), any_step)
 }
 
 test "a box is halved when its middle is clear" {
@@ -35,10 +35,7 @@ test "a split is refused when zeros block every line" {
 }
 
 test "a split is refused when the parts don't add up to the parent" {
-  parent = Survey {
-    ..survey(z => z * z - 0.3, square, Pace { max_step: any_step }),
-    count: each(1, 3),
-  }
+  parent = Survey { ..survey(z => z * z - 0.3, square, any_step), count: each(1, 3) }
 
   expect split(z => z * z - 0.3, parent, any_step) == :refused(:counts_disagree)
 }

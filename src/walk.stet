@@ -34,9 +34,21 @@ const strict_period = 256
 const strict_steps = 32
 const strictness = 3.0
 
+// A zero and a pole on either side of the line make a whole turn between them, but from a little
+// way off they nearly cancel. The limits above only catch such a pair in a step of up to this many
+// times the gap between the two.
+const safe_gaps = 3.0
+
+// So a longer step may only bend by (gap / length) to this power. A lone pair's trace fades as the
+// first power. But neighboring pairs, as of close modes, can cancel each other's traces, and then
+// the trace of n pairs fades as the n-th power. A higher one costs every function more samples.
+const fading_power = 3
+
 // How carefully to walk.
 pub data Pace {
   max_step: F64,
+  // The walk looks out for a zero and a pole that are at least this far apart.
+  pair_gap: F64 = F64.infinity(),
   // Steps are this many times shorter than usual.
   fineness: F64 = 1.0,
   // The walk gives up where it would need a step shorter than this share of its distance from 0.
@@ -86,13 +98,20 @@ pub fn Walk.go_to<E>(edit self, f: fn(Complex) -> Complex fails E, end: Complex)
   var previous: Step? = none
   while @at != end {
     shortest = @pace.shortest_step(@at)
+    gap = max(@pace.pair_gap, shortest)
     next = toward(@at, end, max(min(@next_length, longest), shortest))
     logarithm = sample(f, next)
     step = Step { length: (next - @at).abs(), change: log_change(@logarithm, logarithm) }
-    is_strict = @steps % strict_period >= strict_period - strict_steps
-    strain = step.strain(previous) * @pace.fineness * if is_strict { strictness } else { 1.0 }
 
-    growth = if @steps < starting_steps { starting_growth } else { usual_growth }
+    // A step that could span a pair is no crawl, and a leap from it might land beyond one.
+    is_short = step.length < gap
+    is_strict = is_short and @steps % strict_period >= strict_period - strict_steps
+    strain = max(
+      step.strain(previous) * @pace.fineness * if is_strict { strictness } else { 1.0 },
+      step.pair_strain(previous, gap),
+    )
+
+    growth = if is_short and @steps < starting_steps { starting_growth } else { usual_growth }
     @next_length = step.length * (target_strain / strain).clamp(0.25, growth)
     if strain > target_strain and @next_length < shortest { fail :zero_or_jump(@at) }
     if strain > 1 { continue }
@@ -113,8 +132,24 @@ pub fn Walk.centroid(self) -> Complex { @origin + @moment / Complex(0.0, @angle)
 fn Step.strain(self, previous: Step?) -> F64 {
   change_strain = @change.abs() / change_limit
   before = previous else return change_strain
-  bend = (@change - before.change * (@length / before.length)).abs()
-  max(change_strain, (bend / bend_limit).sqrt())
+  max(change_strain, (@bend(before) / bend_limit).sqrt())
+}
+
+// How long this step is, as a share of the longest that can't hide a zero and a pole `gap` apart.
+fn Step.pair_strain(self, previous: Step?, gap: F64) -> F64 {
+  gaps = @length / gap
+  length_strain = gaps / safe_gaps
+  if gaps < 1 { return length_strain }  // Most steps are this short, and the root below is slow.
+  before = previous else return length_strain
+
+  // A smooth function's bend grows as the square of the length, so this root grows as the length.
+  bend_strain = (@bend(before) * gaps.powi(fading_power)).pow(1 / F64(fading_power + 2))
+  min(length_strain, bend_strain)
+}
+
+// How far this step's change is from what the step before predicts.
+fn Step.bend(self, before: Step) -> F64 {
+  (@change - before.change * (@length / before.length)).abs()
 }
 
 // Returns a point at most `length` along the way. The last two steps share what's left, since a

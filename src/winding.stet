@@ -11,6 +11,14 @@ import ./walk { Pace, Walk }
 // the boxes inside will go along it again.
 const region_resolution = 16 * F64.epsilon()
 
+// Unless the caller limits the step, a pole outside doesn't hide a zero that's at least this share
+// of the region's longer side away from it.
+const pair_gap_share = 1.0 / 10_000.0
+
+// The region's first count is only compared with the next, so it saves samples by looking out for
+// pairs this many times wider. It still sees a lone pair, which spares a third and costlier count.
+const first_gap_factor = 5.0
+
 // What a walk round a box found.
 pub data Survey {
   box: Rectangle,
@@ -34,23 +42,31 @@ pub fn survey<E>(f: fn(Complex) -> Complex fails E, box: Rectangle, pace: Pace) 
   Survey { box, count, centroid, mean_step: 2 * (box.width() / steps + box.height() / steps) }
 }
 
+// How to walk in the caller's region. A step limit of theirs replaces the lookout for pairs.
+pub fn region_pace(region: Rectangle, max_step: F64?) -> Pace {
+  if max_step is some(limit) { return Pace { max_step: limit } }
+  Pace { max_step: F64.infinity(), pair_gap: region.longer_side() * pair_gap_share }
+}
+
 // Surveys the caller's region. No larger box vouches for this count, so it's taken more and more
 // finely until it comes out the same twice running.
 pub fn survey_region<E>(
   f: fn(Complex) -> Complex fails E,
   region: Rectangle,
-  max_step: F64,
+  max_step: F64?,
 ) -> Survey fails Problem | E {
   claim if succeeds {
     identical(result.box, region) and region.is_proper() and result.count >= 0
   }
 
   if not region.is_proper() { fail :bad_region }
-  if not (max_step > 0) { fail :bad_max_step }
+  pace = region_pace(region, max_step)
+  if not (pace.max_step > 0) { fail :bad_max_step }
 
   var previous_count: Int? = none
   for fineness in [1.0, 2.3, 5.3, 12.1] {
-    whole = survey(f, region, Pace { max_step, fineness, resolution: region_resolution })
+    pair_gap = pace.pair_gap * if previous_count is none { first_gap_factor } else { 1.0 }
+    whole = survey(f, region, Pace { ..pace, pair_gap, fineness, resolution: region_resolution })
     if previous_count == whole.count {
       if whole.count < 0 { fail :poles(-whole.count) }
       return whole

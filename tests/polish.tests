@@ -9,16 +9,20 @@ test "a simple zero is polished far beyond a loose tolerance" {
 // Splitting alone would take some 10,000 calls.
 test "a zero takes a few hundred calls, however often it's repeated" {
   times = each(1, 2, 3, 7)
+  max_step = each(some(F64.infinity()), none)
   root = Complex(0.31, -0.47)
   var calls = 0
   found = zeros.find(z => {
     calls += 1
     (z - root).sin().powi(times) * z.exp()
-  }, square(1.0), 1e-12)
+  }, square(1.0), 1e-12, max_step)
 
   expect_located(found, List.filled(times, root), 1e-12)
   expect found.zeros is [zero] and (zero.at - root).abs() < 1e-15
-  expect calls < 300 + 150 * times
+
+  // With no step limit, the region's count also looks out for poles just outside.
+  lookout_calls = if max_step is none { 4000 } else { 0 }
+  expect calls < 300 + 150 * times + lookout_calls
 }
 
 // Their mean is a zero too, so polishing stops there at once, and only the count can object.
