@@ -170,6 +170,20 @@ test "poles outside don't hide a zero that's 1/10,000 of the longer side from th
   expect_found(z => scene.value(z / size), region, roots, 1e-11 * size)
 }
 
+test "a step limit of the distance between them reveals a closer pair" {
+  root = Complex(each(0.3, 0.999_99), 0.000_995)
+  pole = root + Complex(0.0, 1e-5)
+  strip = Rectangle { left: 0.0, right: 1.0, bottom: 0.0, top: 0.001 }
+  expect_located(zeros.find(z => (z - root) / (z - pole), strip, 1e-9, 1e-5), [root], 1e-9)
+}
+
+test "a zero beside a pole is found with a loose tolerance" {
+  tolerance = each(1e-4, 0.01, 0.5)
+  root = Complex(0.3, 0.9999)
+  pole = Complex(0.3, 1.0001)
+  expect_found(z => (z - root) / (z - pole), square(1.0), [root], tolerance)
+}
+
 // With its denominator cleared, the function has the same zeros and no poles to hide them.
 test "a delayed system with 0.3% damping has the zeros of its cleared form" (seed: u64) {
   var rng = random.new(seed)

@@ -1,0 +1,63 @@
+// How many calls of the function it costs to look out for a pole just outside the region.
+
+import math { tau }
+import zeros { Complex, Rectangle }
+import ./helpers { square }
+
+data Cost { count: Int, counting_calls: Int, finding_calls: Int }
+
+fn cost_of(f: fn(Complex) -> Complex, region: Rectangle, max_step: F64?) -> Cost {
+  var counting_calls = 0, finding_calls = 0
+  count = zeros.count(z => {
+    counting_calls += 1
+    f(z)
+  }, region, max_step)
+
+  found = zeros.find(z => {
+    finding_calls += 1
+    f(z)
+  }, region, 1e-9, max_step)
+
+  expect found.count == count and found.zeros.size == count
+  Cost { count, counting_calls, finding_calls }
+}
+
+// The most that the owner allows is 15,000.
+test "a plain function is counted in a few thousand calls" {
+  cost = cost_of(z => z - 0.3, square(1.0), none)
+  expect cost.count == 1 and cost.counting_calls <= 3000
+}
+
+test "a large or infinite step limit gives the cheap count" {
+  cost = cost_of(z => z - 0.3, square(1.0), each(F64.infinity(), F64.max_value(), 1.0))
+  expect cost.count == 1 and cost.counting_calls <= 150
+}
+
+test "the lookout is paid for once, and not again for each box" {
+  wary = cost_of(z => z.powi(20) - 0.5, square(1.0), none)
+  cheap = cost_of(z => z.powi(20) - 0.5, square(1.0), F64.infinity())
+  expect wary.count == 20 and wary.counting_calls <= 6000
+  expect wary.finding_calls - wary.counting_calls
+    <= cheap.finding_calls - cheap.counting_calls + 200
+}
+
+// It has a zero just above each multiple of 1/2,000 on the real axis.
+fn comb(z: Complex) -> Complex { 1 - 2 * (Complex.i() * z * (2000 * tau)).exp() }
+
+test "thousands of zeros cost about the same, even with one that a pole would hide" {
+  region = Rectangle { left: -1e-4, right: 1 - 1e-4, bottom: 0.0, top: 1.0 }
+  root = Complex(0.9, 0.99995)
+  pole = Complex(0.9, 1.00005)
+  wary = cost_of(z => comb(z) * (z - root) / (z - pole), region, none)
+  cheap = cost_of(comb, region, F64.infinity())
+  expect (wary.count, cheap.count) == (2001, 2000)
+  expect wary.counting_calls <= cheap.counting_calls + 3000
+  expect wary.finding_calls <= cheap.finding_calls + cheap.finding_calls / 10
+}
+
+// Noise bends every step, as a pair would, and the floats here are further apart than the limit.
+test "the lookout doesn't refuse a noisy function or a tiny region" {
+  expect zeros.count(z => (z - 0.3) * (1 + 0.005 * (1e9 * (z.re + z.im)).sin()), square(1.0)) == 1
+  tiny = Rectangle { left: 1 - 1e-13, right: 1 + 1e-13, bottom: 1 - 1e-13, top: 1 + 1e-13 }
+  expect zeros.count(z => z - Complex(1.0, 1.0), tiny) == 1
+}
