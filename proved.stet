@@ -8,6 +8,10 @@ pub port AnyFunction {
 
 pub data Failed {}
 
+pub fn count_for_any_function(region: Rectangle, max_step: F64?) -> Int {
+  zeros.count(z => AnyFunction.value(z) else fail Failed {}, region, max_step)
+}
+
 pub fn find_for_any_function(region: Rectangle, tolerance: F64, max_step: F64?) -> Findings {
   zeros.find(z => AnyFunction.value(z) else fail Failed {}, region, tolerance, max_step)
 }

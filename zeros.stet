@@ -27,6 +27,11 @@ pub type Reason = split.Reason
 // width as `max_step`. Any `max_step` replaces that rule, so an infinite one is the cheapest.
 pub fn count<E>(f: fn(Complex) -> Complex fails E, region: Rectangle, max_step: F64? = none) -> Int
     fails Problem | E {
+  claim if succeeds {
+    last winding.survey_region(region: region, max_step: max_step) returned whole
+      and whole.count == result
+  }
+
   winding.survey_region(f, region, max_step).count
 }
 
@@ -40,7 +45,8 @@ pub fn find<E>(
   max_step: F64? = none,
 ) -> Findings fails Problem | E {
   claim if succeeds {
-    last winding.survey_region(region: region) returned whole and whole.count == result.count
+    last winding.survey_region(region: region, max_step: max_step) returned whole
+      and whole.count == result.count
   }
 
   claim if succeeds { result.adds_up() }
