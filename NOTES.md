@@ -1,22 +1,27 @@
 # Notes
 
 ## Open questions about the spec
-- **What does the tolerance measure?** It's taken as an absolute distance between a reported zero and the true one, and not as a size of the function's value.
-- **When is a zero repeated?** Rounded values can't tell a double zero from two that are very close. So zeros that are all within the tolerance of one point may be reported as one, with their total multiplicity.
-- **What about a zero on the rectangle's own boundary?** It's neither inside nor outside, so the call fails and says where. The user's rectangle is never moved, since the function may have poles just beyond it.
+- **Does rule 8 have to hold for four or more poles crowded together?** It's taken to cover up to three. The zeros round a crowd can cancel its trace, so that it shows only from very close by. Covering any number would need samples all round the boundary about as close as the limit itself, which is more than rule 10 allows. README.md names this gap.
 
 ## Rules that must always hold
-1. No zero goes missing: the multiplicities and the counts of the unresolved boxes add up exactly to the count for the whole region.
+1. No zero that was counted goes missing: the multiplicities and the counts of the unresolved boxes add up exactly to the count for the whole region.
 2. A box is only split into parts that cover it exactly, and whose counts add up to its own.
 3. A zero that I'm given is in my rectangle and within my tolerance of a true one. What can't be pinned down that closely is called unresolved.
 4. No zero is reported twice.
 5. A zero on or near a dividing line is found like any other, because the line is moved.
-6. The count is the number of zeros in my rectangle. If the function can't be followed round the boundary, I'm told so, and not given a guess.
+6. The count is the number of zeros in my rectangle, as far as samples of the boundary can show. If they show that the function can't be followed, I'm told so, and not given a guess. A feature that's too narrow for them, and that rule 8 doesn't cover, can make the count wrong with no warning.
 7. My function is never called outside my rectangle.
+8. When I give no step limit, a simple zero inside, with a simple pole outside, is counted and located if the two are at least 1/10,000 of the rectangle's longer side apart. That holds on every side and at every scale, unless either is on the boundary, which fails the call, or four or more poles are crowded there.
+9. Counting alone and locating give the same count.
+10. Rule 8 costs only a fixed amount more. Counting for a plain function takes at most 15,000 calls of it, and with thousands of zeros each costs about what it would without that rule.
+11. A step limit that I give, even a large or infinite one, takes the place of rule 8 and of its cost.
+12. The tolerance is an absolute distance between a reported zero and the true one, and not a size of the function's value.
+13. Zeros that are all within the tolerance of one point may be reported as one, with their total multiplicity, since rounded values can't tell a double zero from two that are very close.
+14. A zero on my rectangle's boundary is neither inside nor outside, so the call fails and says where. My rectangle is never moved, since the function may have poles just beyond it.
 
 ## Other rules
 - Zeros are listed by real part, and then by imaginary part. Rounding decides the order of a conjugate pair. Unresolved boxes are in no set order.
-- A zero counts as on the boundary if it's within about 1e-13 of it, relative to its distance from the origin, or if rounding swamps the function there.
+- A zero or a pole counts as on the boundary if it's within about 1e-13 of it, relative to its distance from the origin, or if rounding swamps the function there.
 - The whole region is counted more and more finely until two counts in a row agree. If four don't settle it, the call fails with `unsteady_count`.
 - A negative count for the whole region fails with `poles`. A negative count for a part leaves its parent unresolved, with the reason `pole_inside`.
 - A box is cut across its longer side. The line is tried in seven places, the middle first, before the box is left unresolved.

@@ -17,26 +17,41 @@ demo/main.stet is a longer one, on stability and resonances.
 | Name | What it is |
 |-|-|
 | `find(f, region, tolerance)` | Returns the region's `count`, its `zeros` and any `unresolved` boxes. The tolerance is a distance. |
-| `count(f, region)` | Returns just the count, for much less work. |
+| `count(f, region)` | Returns the same count, without the work of locating. |
+| `max_step` | An optional last argument of both: the furthest apart that samples of a boundary may be. See below. |
 | `Zero` | Its place `at`, its `multiplicity`, and the small `box` in which that many zeros were counted. |
 | `Unresolved` | A `box` whose zeros couldn't be located that closely, their `count`, and the `reason`. |
 | `Complex(re, im)` | Has `+ - * /`, also with floats, and `abs arg conj sqrt exp ln powi sin cos sinh cosh`. `Complex.i()` is i. |
 
-Both calls fail with a `Problem` if an argument is bad or the region can't be counted, as when a zero is on its boundary. If `f` fails, so does the call, which is how to cancel it or limit its work. A zero typically costs a few hundred calls of `f`, and a few thousand in a tight cluster.
+Both calls fail with a `Problem` if an argument is bad or the region can't be counted, as when a zero is on its boundary. If `f` fails, so does the call, which is how to cancel it or limit its work. Counting typically takes a few thousand calls of `f`, and more if it's noisy or has many zeros. Locating a zero takes a few hundred more, and a few thousand in a tight cluster or beside a pole.
 
 ## Getting good answers
 - **Keep poles and branch cuts out of the region.** Each pole hides a zero from the count, and can't always be noticed.
-- **The function is only sampled,** more closely where it changes quickly, so a feature that leaves no trace a little way off can be missed. The usual one is a zero just inside the boundary with a pole just outside. Clear the denominator, or pass either call a `max_step` about as small as the feature.
+- **The function is only sampled,** more closely where it changes quickly, so a feature that leaves no trace a little way off can be missed. The usual one is a zero just inside the boundary with a pole just outside, which the next section covers.
 - **Rounding blurs repeated zeros.** Where `f` cancels, as `1 - cos z` does, a zero of multiplicity m can only be located to about 16/m digits. With a finer tolerance it comes back as a small unresolved box. So does any zero if the tolerance is below about 1e-14 of its distance from the origin.
+
+## Poles just outside
+With no `max_step`, **a simple zero inside, with a simple pole outside, is counted and located if the two are at least 1/10,000 of the region's longer side apart.** That holds on every side and at every scale. So on 0 to 10 by -10i to 10i, a lightly damped mode's pole can't hide an unstable zero that's 0.002 or more from it. As always, the call fails if either is on the boundary.
+
+The rule doesn't cover these, which can give a wrong count with no warning:
+- A closer pair.
+- Four or more poles crowded together, or one pole repeated that often. Their zeros can cancel nearly all trace of them. Up to three are tested at the limit.
+- Other narrow features, such as a short branch cut just outside.
+- A pole inside the region.
+
+**For a closer pair, pass a `max_step` no larger than the distance between the two,** as in `zeros.count(f, region, max_step: 1e-5)`. Do the same for a crowd of poles, or another narrow feature, with its width. Counting then takes about 3.3 calls for each `max_step` of the perimeter. It's cheaper to clear the denominator if you can, or to use a smaller region.
+
+Any `max_step` takes the place of the rule, so a large one sees less than none does. If `f` has no poles nearby, `max_step: F64.infinity()` gives the cheapest count: about 130 calls for z - 0.3 on the square from -1 - i to 1 + i, in place of about 2,500.
 
 ## What's proved
 These hold for any function, whenever `find` returns:
 - The multiplicities and the counts of the unresolved boxes add up exactly to the count for the whole region, and each is at least 1.
 - Every reported zero and box is in the region, and no point is inside two boxes.
 - The two parts of a split cover their parent exactly.
+- Its count is worked out by the same routine as `count`'s, from the same region and `max_step`.
 
 These are checked on every call, and it's proved that no answer gets past the checks:
 - A split is accepted only if its parts' counts add up to the parent's.
 - A reported zero is in its box, and every corner of that box is within the tolerance of it.
 
-The rest is only tested, against functions whose zeros are known: that a box's count is its true number of zeros, that lines move away from zeros, that zeros get resolved and the search ends, and that `f` is never called outside the region.
+The rest is only tested, against functions whose zeros are known: that a box's count is its true number of zeros, the rule for poles just outside and what it costs, that the two calls' counts agree, that lines move away from zeros, that zeros get resolved and the search ends, and that `f` is never called outside the region.
