@@ -1,0 +1,132 @@
+// The function is never called outside the region, however badly the search goes.
+
+import random
+import zeros { Complex, Findings, Problem, Rectangle }
+import ./helpers { product, square }
+
+data OutOfCalls {}
+
+// Searches, and expects every call of `f` to be in the region. The call after `budget` fails, and
+// has to be the last.
+fn watched_find(
+  f: fn(Complex) -> Complex,
+  region: Rectangle,
+  tolerance: F64,
+  budget: Int = 200_000,
+) -> Findings {
+  var calls = 0
+  zeros.find(z => {
+    expect region.left <= z.re <= region.right and region.bottom <= z.im <= region.top
+    expect calls <= budget
+    calls += 1
+    if calls > budget { fail OutOfCalls {} }
+    f(z)
+  }, region, tolerance)
+}
+
+// A point this far inside a side or a corner of the square that reaches to 1.
+fn near_boundary(gap: F64) -> Complex {
+  Complex(1 - gap, each(0.3, 1 - gap)) * Complex.i().powi(each(0..4))
+}
+
+test "a zero that's left unresolved by the boundary doesn't draw a call outside" {
+  root = near_boundary(1e-12)
+  found = watched_find(z => z - root, square(1.0), 1e-30)
+  expect found.unresolved is [rest] and rest.reason == :no_clear_line and rest.box.contains(root)
+}
+
+test "nor does a zero that rounding blurs" {
+  root = near_boundary(1e-4)
+  found = watched_find(z => (z - root).exp() - 1 - (z - root), square(1.0), 1e-12)
+  expect found.unresolved is [rest] and rest.count == 2 and rest.box.contains(root)
+}
+
+test "nor does a pole inside" {
+  pole = near_boundary(0.01)
+  found = watched_find(z => (z + pole).powi(2) / (z - pole), square(1.0), 1e-9)
+  expect found.unresolved is [rest] and rest.reason == :pole_inside
+}
+
+// The region is counted twice, and by then the function has gained a zero.
+test "nor do counts that disagree" {
+  root = near_boundary(1e-3)
+  var is_counted = false
+  found = watched_find(z => {
+    if square(0.999).contains(z) { is_counted = true }
+    product(List.filled(if is_counted { 3 } else { 2 }, root), z)
+  }, square(1.0), 1e-9)
+
+  expect found.unresolved is [rest] and rest.reason == :counts_disagree
+}
+
+test "a call that fails on the boundary hasn't looked beyond it" {
+  at = near_boundary(0.0)
+  expect watched_find(z => z - at, square(1.0), 1e-9) fails Problem.zero_or_jump(_)
+  expect watched_find(z => (z - at * 0.999).sqrt(), square(1.0), 1e-9) fails Problem.zero_or_jump(_)
+  expect watched_find(z => 1 / (z - at * 0.999), square(1.0), 1e-9) fails Problem.poles(1)
+  expect watched_find(
+    z => if (z - at).abs() < 0.5 { z * F64.nan() } else { z },
+    square(1.0),
+    1e-9,
+  ) fails Problem.not_finite(_)
+}
+
+// The budgets run out in each stage: the region's counts, polishing, confirming and splitting.
+test "wherever the function fails, the search ends there with that failure" {
+  roots = [Complex(0.999, 0.999), Complex(0.0, -0.5)]
+  var calls = 0
+  _ = watched_find(z => {
+    calls += 1
+    product(roots, z)
+  }, square(1.0), 1e-9)
+
+  for budget in reverse 0..calls by 7 {
+    expect watched_find(z => product(roots, z), square(1.0), 1e-9, budget) fails OutOfCalls {}
+  }
+}
+
+// Ranges at the ends of the floats, where differences overflow or underflow.
+const spans = [
+  (-1.0, 1.0),
+  (0.0, 1e-300),
+  (-1e-310, 3e-310),
+  (1.0, 1.000_000_000_001),
+  (-8.9e307, 8.9e307),
+  (0.0, 1.79e308),
+  (-1.79e308, -1e308),
+]
+
+const wild_numbers = [0.0, 5e-324, 1e-300, 1.0, -1.0, 1e300, -1.7e308, F64.infinity(), F64.nan()]
+
+fn draw_wild(edit rng: random.Rng) -> F64 { wild_numbers[rng.below(wild_numbers.size)] }
+
+// Only the calls are judged, since such a function has no right answer.
+fn search_wild_function(edit rng: random.Rng) {
+  (left, right) = spans[rng.below(spans.size)]
+  (bottom, top) = if rng.below(2) == 0 { (left, right) } else { spans[rng.below(spans.size)] }
+  region = Rectangle { left, right, bottom, top }
+  size = max(region.width(), region.height())
+  root = Complex(left + region.width() * rng.float(), bottom + region.height() * rng.float())
+  times = 1 + rng.below(3)
+  wildness = F64(10).pow(-3 * rng.float())
+  _ = watched_find(
+    z => {
+      is_on_boundary = z.re == left or z.re == right or z.im == bottom or z.im == top
+      if is_on_boundary or rng.float() > wildness {
+        ((z - root) / size).powi(times)
+      } else {
+        Complex(draw_wild(edit rng), draw_wild(edit rng))
+      }
+    },
+    region,
+    max(size * F64(10).powi(-rng.below(18)), 5e-324),
+    20_000,
+  ) catch _ {
+    return
+  }
+}
+
+test "a function that goes wild off the boundary is only called in the region" (seed: u64) {
+  var rng = random.new(seed)
+  for _ in 0..10 { search_wild_function(edit rng) }
+}
