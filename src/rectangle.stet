@@ -66,9 +66,16 @@ internal fn Rectangle.is_within(self, distance: F64, z: Complex) -> Bool {
   @corners().all(corner => (corner - z).abs() <= distance)
 }
 
-// The point of the rectangle that's nearest to z.
+// The point of the rectangle that's nearest to z. It's in the rectangle even if z is NaN, which
+// `clamp` would let through.
 internal fn Rectangle.nearest(self, z: Complex) -> Complex {
-  Complex(z.re.clamp(@left, @right), z.im.clamp(@bottom, @top))
+  claim if @left <= @right and @bottom <= @top { @contains(result) }
+  claim if @contains(z) { result == z }
+
+  Complex(
+    z.re.max_ignoring_nan(@left).min_ignoring_nan(@right),
+    z.im.max_ignoring_nan(@bottom).min_ignoring_nan(@top),
+  )
 }
 
 // The part of the rectangle that's at most `reach` from z along each axis.

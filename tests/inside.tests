@@ -130,3 +130,15 @@ test "a function that goes wild off the boundary is only called in the region" (
   var rng = random.new(seed)
   for _ in 0..10 { search_wild_function(edit rng) }
 }
+
+// Polishing takes a step whose length overflows, to a value so much smaller that their ratio is 0.
+// It once took the product of the two for its error, and called the function at NaN.
+test "a step too long to measure doesn't lead out of the region" {
+  region = square(8e307)
+  found = watched_find(z => {
+    if max(z.re.abs(), z.im.abs()) == 8e307 { return z / 8e307 * 1e-300 }
+    (Complex(1.0, 1.0) - z / 1.5e308) * 1e300
+  }, region, 1e300)
+
+  expect found.unresolved is [rest] and rest.box == region and rest.count == 1
+}
