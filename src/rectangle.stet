@@ -32,6 +32,16 @@ pub fn Rectangle.corners(self) -> [Complex; 4] {
   [Complex(@left, @bottom), Complex(@right, @bottom), Complex(@right, @top), Complex(@left, @top)]
 }
 
+// The smallest rectangle that contains both points. For the ends of a side, it's that side.
+internal fn Rectangle.between(a: Complex, b: Complex) -> Rectangle {
+  Rectangle {
+    left: min(a.re, b.re),
+    right: max(a.re, b.re),
+    bottom: min(a.im, b.im),
+    top: max(a.im, b.im),
+  }
+}
+
 internal fn Rectangle.longer_side(self) -> F64 { max(@width(), @height()) }
 
 // Cuts across the longer side, this share of the way along it, and returns the left and right or

@@ -5,6 +5,7 @@
 import math { tau }
 import ./complex { Complex }
 import ./problem { Problem }
+import ./rectangle { Rectangle }
 
 // The most that the logarithm may change in one step. It's well short of half a turn.
 const change_limit = 0.8
@@ -65,7 +66,7 @@ pub type Walk {
   pace: Pace,
   origin: Complex,
   size: F64,
-  at: Complex,
+  pub readonly at: Complex,
   logarithm: Complex,
   next_length: F64,
   pub readonly steps: Int = 0,
@@ -94,12 +95,16 @@ pub fn Walk.start<E>(f: fn(Complex) -> Complex fails E, at: Complex, size: F64, 
 
 // Walks on to `end`, which has to be straight across, up or down.
 pub fn Walk.go_to<E>(edit self, f: fn(Complex) -> Complex fails E, end: Complex) fails Problem | E {
+  claim if succeeds { @at == end }
+
   longest = min((end - @at).abs() / steps_per_line, @pace.max_step) / @pace.fineness
   var previous: Step? = none
   while @at != end {
+    invariant identical(@at, old @at) or Rectangle.between(old @at, end).contains(@at)
+
     shortest = @pace.shortest_step(@at)
     gap = max(@pace.pair_gap, shortest)
-    next = toward(@at, end, max(min(@next_length, longest), shortest))
+    next = toward(@at, end, max(min(@next_length, longest), shortest)) else fail :zero_or_jump(@at)
     logarithm = sample(f, next)
     step = Step { length: (next - @at).abs(), change: log_change(@logarithm, logarithm) }
 
@@ -153,10 +158,19 @@ fn Step.bend(self, before: Step) -> F64 {
 }
 
 // Returns a point at most `length` along the way. The last two steps share what's left, since a
-// sliver of a step would be a poor guide to the next.
-fn toward(at: Complex, end: Complex, length: F64) -> Complex {
+// sliver of a step would be a poor guide to the next. Returns none if rounding leaves the point
+// where it was, or takes it off the line.
+fn toward(at: Complex, end: Complex, length: F64) -> Complex? {
+  claim if result is some(next) { next != at and Rectangle.between(at, end).contains(next) }
+
   remaining = (end - at).abs()
-  if remaining <= length { end } else { at + (end - at) / remaining * min(length, remaining / 2) }
+  next = if remaining <= length {
+    end
+  } else {
+    at + (end - at) / remaining * min(length, remaining / 2)
+  }
+
+  if next != at and Rectangle.between(at, end).contains(next) { next } else { none }
 }
 
 // The change from one logarithm to another, with the angle taken the short way round.

@@ -35,7 +35,12 @@ pub fn survey<E>(f: fn(Complex) -> Complex fails E, box: Rectangle, pace: Pace) 
 
   corners = box.corners()
   var walk = Walk.start(f, corners[3], box.longer_side(), pace)
-  for corner in corners { walk.go_to(f, corner) }
+  for corner in corners {
+    invariant if box.has_area() { box.contains(walk.at) }
+
+    walk.go_to(f, corner)
+  }
+
   count = (walk.angle / tau).round().to_int() else panic("each step turns by less than a radian")
   centroid = if count > 0 { walk.centroid() } else { box.center() }
   steps = F64(walk.steps)

@@ -1,0 +1,11 @@
+test "a step goes along the line, and the last two share what's left" {
+  start = Complex(1.0, 5.0)
+  end = Complex(1.0, -3.0)
+  expect toward(start, end, 2.0) == Complex(1.0, 3.0)
+  expect toward(start, end, 7.0) == Complex(1.0, 1.0)
+  expect toward(start, end, 8.0) == end
+}
+
+test "there's no step that stands still, goes back or is NaN" {
+  expect toward(Complex(1.0, 5.0), Complex(1.0, -3.0), each(0.0, 1e-20, -1.0, F64.nan())) is none
+}
