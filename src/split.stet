@@ -4,7 +4,7 @@ import ./complex { Complex }
 import ./problem { Problem }
 import ./rectangle { Rectangle }
 import ./walk { Pace, Walk }
-import ./winding { Survey, survey }
+import ./winding { Survey, survey, was_counted }
 
 // Where to try the line, as shares of the box's longer side. They're uneven, so that evenly spaced
 // zeros don't block them all.
@@ -44,6 +44,11 @@ pub fn split<E>(f: fn(Complex) -> Complex fails E, parent: Survey, region_pace: 
       and low.count >= 0
       and high.count >= 0
       and parent.box.is_tiled_by(low.box, high.box)
+  }
+
+  // Neither count is worked out from the others.
+  claim if succeeds and result is :parts(low, high) {
+    was_counted(low.box, low.count) and was_counted(high.box, high.count)
   }
 
   // A pole outside can only lower a part's count, and then the counts don't add up. So the parts

@@ -29,6 +29,11 @@ pub data Survey {
   mean_step: F64,
 }
 
+// Whether a walk round this very box has come to this count.
+pub spec fn was_counted(box: Rectangle, count: Int) -> Bool {
+  any survey returned counted { identical(counted.box, box) and counted.count == count }
+}
+
 pub fn survey<E>(f: fn(Complex) -> Complex fails E, box: Rectangle, pace: Pace) -> Survey
     fails Problem | E {
   claim if succeeds { identical(result.box, box) }
