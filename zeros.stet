@@ -50,6 +50,7 @@ pub fn find<E>(
   }
 
   claim if succeeds { result.adds_up() }
+  claim if succeeds { result.was_all_counted() }
   claim if succeeds { result.is_in(region) and result.is_precise(tolerance) }
   claim if succeeds { result.has_no_overlap() }
 

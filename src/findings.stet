@@ -3,6 +3,7 @@
 import ./complex { Complex }
 import ./rectangle { Rectangle }
 import ./split { Reason }
+import ./winding { was_counted }
 
 // Exactly `multiplicity` zeros were counted in `box`, all of which is within the tolerance of `at`.
 pub data Zero { at: Complex, multiplicity: Int, box: Rectangle }
@@ -23,6 +24,12 @@ pub spec fn Findings.adds_up(self) -> Bool {
   @zeros.sum(zero => zero.multiplicity) + @unresolved.sum(rest => rest.count) == @count
     and (every zero in @zeros { zero.multiplicity >= 1 })
     and (every rest in @unresolved { rest.count >= 1 })
+}
+
+// Each reported box was walked round, and what's reported for it is that walk's count.
+pub spec fn Findings.was_all_counted(self) -> Bool {
+  (every zero in @zeros { was_counted(zero.box, zero.multiplicity) })
+    and (every rest in @unresolved { was_counted(rest.box, rest.count) })
 }
 
 pub spec fn Findings.is_in(self, region: Rectangle) -> Bool {

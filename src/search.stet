@@ -4,9 +4,10 @@ import ./complex { Complex }
 import ./findings { Findings, Unresolved, Zero, boxes_round }
 import ./polish { polish }
 import ./problem { Problem }
+import ./rectangle { Rectangle }
 import ./split { split }
 import ./walk { Pace }
-import ./winding { Survey, survey }
+import ./winding { Survey, survey, was_counted }
 
 // A box that's still to be searched. It's worth polishing if it has one zero, or if the split that
 // made it left all the zeros together, as every split does to a repeated one.
@@ -28,6 +29,15 @@ pub fn search<E>(
   claim if succeeds { result.is_in(whole.box) and result.is_precise(tolerance) }
   claim if succeeds { result.has_no_overlap() }
 
+  // The whole region was counted before this call.
+  claim if succeeds {
+    every zero in result.zeros { is_vouched_for(zero.box, zero.multiplicity, whole) }
+  }
+
+  claim if succeeds {
+    every rest in result.unresolved { is_vouched_for(rest.box, rest.count, whole) }
+  }
+
   var zeros = List<Zero>(), unresolved = List<Unresolved>()
   var pending: List<Task> = [Task.of(whole, whole)]
   while pending.pop() is some(task) {
@@ -47,6 +57,10 @@ pub fn search<E>(
     invariant every z: Complex {
       boxes_round(z, zeros, unresolved) + pending.count(each => each.survey.box.surrounds(z)) <= 1
     }
+
+    invariant every each in pending { is_vouched_for(each.survey.box, each.survey.count, whole) }
+    invariant every zero in zeros { is_vouched_for(zero.box, zero.multiplicity, whole) }
+    invariant every rest in unresolved { is_vouched_for(rest.box, rest.count, whole) }
 
     next = task.survey
     if next.count == 0 { continue }
@@ -75,6 +89,11 @@ pub fn search<E>(
   Findings { count: whole.count, zeros, unresolved }
 }
 
+// Whether this count is the whole region's, or a walk round this box has come to it since.
+spec fn is_vouched_for(box: Rectangle, count: Int, whole: Survey) -> Bool {
+  (identical(box, whole.box) and count == whole.count) or was_counted(box, count)
+}
+
 // Polishes a box's zeros to one point, and confirms it by finding them all in a small box round it.
 fn polished_zero<E>(
   f: fn(Complex) -> Complex fails E,
@@ -87,6 +106,8 @@ fn polished_zero<E>(
   claim if succeeds and result is some(zero) {
     zero.multiplicity == outer.count and outer.box.encloses(zero.box) and zero.is_precise(tolerance)
   }
+
+  claim if succeeds and result is some(zero) { was_counted(zero.box, zero.multiplicity) }
 
   at = try polish(f, outer, tolerance)
 

@@ -69,6 +69,8 @@ pub fn survey_region<E>(
     identical(result.box, region) and region.is_proper() and result.count >= 0
   }
 
+  claim if succeeds { was_counted(result.box, result.count) }
+
   if not region.is_proper() { fail :bad_region }
   pace = region_pace(region, max_step)
   if not (pace.max_step > 0) { fail :bad_max_step }
