@@ -50,6 +50,7 @@ These hold for any function, whenever `find` returns:
 - The multiplicities and the counts of the unresolved boxes add up exactly to the count for the whole region, and each is at least 1.
 - Every reported box was itself counted, and its multiplicity or count is what that gave.
 - Every reported zero and box is in the region, and no point is inside two boxes.
+- The zeros are listed by real part, and then by imaginary part.
 - The two parts of a split cover their parent exactly, and each got its count from a walk round that part.
 - Its count is worked out by the same routine as `count`'s, from the same region and `max_step`.
 

@@ -48,6 +48,15 @@ internal spec fn Zero.is_precise(self, tolerance: F64) -> Bool {
   }
 }
 
+// The zeros go by real part, and then by imaginary part.
+pub spec fn Findings.is_in_order(self) -> Bool {
+  every i in 1..@zeros.size { may_precede(@zeros[i - 1].at, @zeros[i].at) }
+}
+
+spec fn may_precede(a: Complex, b: Complex) -> Bool {
+  a.re < b.re or (a.re == b.re and a.im <= b.im)
+}
+
 // No point is inside two of the reported boxes.
 pub spec fn Findings.has_no_overlap(self) -> Bool {
   every z: Complex { boxes_round(z, @zeros, @unresolved) <= 1 }

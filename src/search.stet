@@ -28,6 +28,7 @@ pub fn search<E>(
   claim if succeeds { result.count == whole.count and result.adds_up() }
   claim if succeeds { result.is_in(whole.box) and result.is_precise(tolerance) }
   claim if succeeds { result.has_no_overlap() }
+  claim if succeeds { result.is_in_order() }
 
   // The whole region was counted before this call.
   claim if succeeds {

@@ -13,6 +13,23 @@ test "the sine's zeros are found, in order" {
   expect found.zeros.map(zero => zero.at.re).is_sorted()
 }
 
+// The region is tall, so the search meets these from the bottom up. Each is polished to the last
+// bit.
+test "zeros with the same real part are in order of imaginary part" {
+  roots = [(-1.0, -6.0), (-1.0, 2.0), (-1.0, 7.0), (1.0, -7.0), (1.0, -3.0), (1.0, 5.0)].map(
+    ((re, im)) => Complex(re, im)
+  )
+  region = Rectangle { left: -2.0, right: 2.0, bottom: -8.0, top: 8.0 }
+  expect zeros.find(z => product(roots, z), region, 1e-9).zeros.map(zero => zero.at) == roots
+}
+
+// Rounding decides which real part is the larger, so the search often meets a column out of order.
+test "zeros whose real parts differ only by rounding are in order" {
+  roots = List.filled_by(24, n => Complex(0.1 * F64(n % 3 - 1), 0.1 * F64(n / 3 - 4)))
+  region = Rectangle { left: -1.2, right: each(1.0, 1.4), bottom: -0.45, top: 0.45 }
+  expect_located(zeros.find(z => product(roots, z), region, 1e-9), roots, 1e-9)
+}
+
 test "repeated zeros are recognized" {
   a = Complex(-0.5, 0.25)
   b = Complex(0.0, 0.0)

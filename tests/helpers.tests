@@ -13,7 +13,8 @@ pub fn product(roots: [Complex], z: Complex) -> Complex {
 }
 
 // Judges findings against the true zeros in the region, which are listed as often as they repeat.
-// Each has to be in exactly one reported box, whose count is right.
+// Each has to be in exactly one reported box, whose count is right, and the zeros have to be in
+// order.
 pub fn expect_accounted_for(found: Findings, roots: [Complex], tolerance: F64) {
   expect found.count == roots.size
   expect found.zeros.sum(zero => zero.multiplicity) + found.unresolved.sum(left => left.count)
@@ -23,6 +24,11 @@ pub fn expect_accounted_for(found: Findings, roots: [Complex], tolerance: F64) {
     inside = roots.filter(root => zero.box.contains(root))
     expect inside.size == zero.multiplicity
     expect inside.all(root => (root - zero.at).abs() <= tolerance)
+  }
+
+  for i in 1..found.zeros.size {
+    (a, b) = (found.zeros[i - 1].at, found.zeros[i].at)
+    expect a.re < b.re or (a.re == b.re and a.im < b.im)
   }
 
   for left in found.unresolved {
