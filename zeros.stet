@@ -32,6 +32,8 @@ pub fn count<E>(f: fn(Complex) -> Complex fails E, region: Rectangle, max_step: 
       and whole.count == result
   }
 
+  claim terminates
+
   winding.survey_region(f, region, max_step).count
 }
 

@@ -97,6 +97,11 @@ internal fn Rectangle.around(self, z: Complex, reach: F64) -> Rectangle {
   Rectangle { left: low.re, right: high.re, bottom: low.im, top: high.im }
 }
 
+// Numbers the floats in order. The two zeros are equal, so they get the same number.
+internal spec fn rank(x: F64) -> Int {
+  if x == 0 { F64(0).ordered_bits() } else { x.ordered_bits() }
+}
+
 internal spec fn Rectangle.has_area(self) -> Bool { @left < @right and @bottom < @top }
 
 internal spec fn Rectangle.encloses(self, inner: Rectangle) -> Bool {

@@ -5,7 +5,7 @@
 import math { tau }
 import ./complex { Complex }
 import ./problem { Problem }
-import ./rectangle { Rectangle }
+import ./rectangle { Rectangle, rank }
 
 // The most that the logarithm may change in one step. It's well short of half a turn.
 const change_limit = 0.8
@@ -102,6 +102,9 @@ pub fn Walk.go_to<E>(edit self, f: fn(Complex) -> Complex fails E, end: Complex)
   while @at != end {
     invariant identical(@at, old @at) or Rectangle.between(old @at, end).contains(@at)
 
+    // Each step either passes a float, or is refused and tried again shorter.
+    decreases (floats_between(@at, end), @next_length.ordered_bits())
+
     shortest = @pace.shortest_step(@at)
     gap = max(@pace.pair_gap, shortest)
     next = toward(@at, end, max(min(@next_length, longest), shortest)) else fail :zero_or_jump(@at)
@@ -117,9 +120,14 @@ pub fn Walk.go_to<E>(edit self, f: fn(Complex) -> Complex fails E, end: Complex)
     )
 
     growth = if is_short and @steps < starting_steps { starting_growth } else { usual_growth }
-    @next_length = step.length * (target_strain / strain).clamp(0.25, growth)
+    planned = replace(edit @next_length, step.length * (target_strain / strain).clamp(0.25, growth))
     if strain > target_strain and @next_length < shortest { fail :zero_or_jump(@at) }
-    if strain > 1 { continue }
+    if strain > 1 {
+      // Rounding adds at most a quarter to a step, so the next try should always be shorter.
+      if not (@next_length < planned) { fail :zero_or_jump(@at) }
+      prove @next_length.ordered_bits() < planned.ordered_bits()
+      continue
+    }
 
     @angle += step.change.im
     @moment += (@at - @origin + (next - @at) / 2) / @size * step.change
@@ -128,6 +136,11 @@ pub fn Walk.go_to<E>(edit self, f: fn(Complex) -> Complex fails E, end: Complex)
     @logarithm = logarithm
     previous = step
   }
+}
+
+// How many floats there are to pass, across and up or down.
+spec fn floats_between(a: Complex, b: Complex) -> Int {
+  (rank(a.re) - rank(b.re)).abs() + (rank(a.im) - rank(b.im)).abs()
 }
 
 // Estimates the mean of the zeros inside a walk that has come back to its start.
@@ -162,6 +175,7 @@ fn Step.bend(self, before: Step) -> F64 {
 // where it was, or takes it off the line.
 fn toward(at: Complex, end: Complex, length: F64) -> Complex? {
   claim if result is some(next) { next != at and Rectangle.between(at, end).contains(next) }
+  claim if result is some(next) { floats_between(next, end) < floats_between(at, end) }
 
   remaining = (end - at).abs()
   next = if remaining <= length {

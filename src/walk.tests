@@ -9,3 +9,8 @@ test "a step goes along the line, and the last two share what's left" {
 test "there's no step that stands still, goes back or is NaN" {
   expect toward(Complex(1.0, 5.0), Complex(1.0, -3.0), each(0.0, 1e-20, -1.0, F64.nan())) is none
 }
+
+test "a walk toward NaN is refused" {
+  var walk = Walk.start(z => z, Complex(1.0, 0.0), 1.0, Pace { max_step: 1.0 })
+  expect walk.go_to(z => z, Complex(F64.nan(), 0.0)) fails :zero_or_jump(_)
+}
