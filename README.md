@@ -44,7 +44,9 @@ The rule doesn't cover these, which can give a wrong count with no warning:
 Any `max_step` takes the place of the rule, so a large one sees less than none does. If `f` has no poles nearby, `max_step: F64.infinity()` gives the cheapest count: about 130 calls for z - 0.3 on the square from -1 - i to 1 + i, in place of about 2,500.
 
 ## What's proved
-For any function, `f` is never called outside the region, even by a call that goes on to fail.
+These hold for any function, and for calls that fail too:
+- `f` is never called outside the region.
+- Both calls end, if each call of `f` does. That puts no useful limit on how long they take.
 
 These hold for any function, whenever `find` returns:
 - The multiplicities and the counts of the unresolved boxes add up exactly to the count for the whole region, and each is at least 1.
@@ -58,4 +60,4 @@ These are checked on every call, and it's proved that no answer gets past the ch
 - A split is accepted only if its parts' counts add up to the parent's.
 - A reported zero is in its box, and every corner of that box is within the tolerance of it.
 
-The rest is only tested, against functions whose zeros are known: that a box's count is its true number of zeros, the rule for poles just outside and what it costs, that the two calls' counts agree, that lines move away from zeros, and that zeros get resolved and the search ends.
+The rest is only tested, against functions whose zeros are known: that a box's count is its true number of zeros, the rule for poles just outside and what it costs, that the two calls' counts agree, that lines move away from zeros, and that zeros get resolved.

@@ -2,6 +2,8 @@
 
 pub module
 
+must terminate
+
 import ./src/complex
 import ./src/findings
 import ./src/problem
@@ -56,6 +58,7 @@ pub fn find<E>(
   claim if succeeds { result.is_in(region) and result.is_precise(tolerance) }
   claim if succeeds { result.has_no_overlap() }
   claim if succeeds { result.is_in_order() }
+  claim terminates
 
   if not (tolerance > 0 and tolerance.is_finite()) { fail :bad_tolerance }
   whole = winding.survey_region(f, region, max_step)

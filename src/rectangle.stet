@@ -97,6 +97,21 @@ internal fn Rectangle.around(self, z: Complex, reach: F64) -> Rectangle {
   Rectangle { left: low.re, right: high.re, bottom: low.im, top: high.im }
 }
 
+// The floats divide the plane into a grid, and this is how many of its cells the rectangle covers.
+internal spec fn Rectangle.cells(self) -> Int {
+  (rank(@right) - rank(@left)) * (rank(@top) - rank(@bottom))
+}
+
+internal proof fn has_a_cell(box: Rectangle) {
+  require box.has_area()
+  claim box.cells() >= 1
+}
+
+internal proof fn tiles_share_cells(box: Rectangle, low: Rectangle, high: Rectangle) {
+  require box.has_area(), box.is_tiled_by(low, high)
+  claim low.cells() + high.cells() == box.cells()
+}
+
 // Numbers the floats in order. The two zeros are equal, so they get the same number.
 internal spec fn rank(x: F64) -> Int {
   if x == 0 { F64(0).ordered_bits() } else { x.ordered_bits() }

@@ -4,7 +4,7 @@ import ./complex { Complex }
 import ./findings { Findings, Unresolved, Zero, boxes_round }
 import ./polish { polish }
 import ./problem { Problem }
-import ./rectangle { Rectangle }
+import ./rectangle { Rectangle, has_a_cell, tiles_share_cells }
 import ./split { split }
 import ./walk { Pace }
 import ./winding { Survey, survey, was_counted }
@@ -16,6 +16,9 @@ data Task { survey: Survey, is_worth_polishing: Bool }
 fn Task.of(part: Survey, parent: Survey) -> Task {
   Task { survey: part, is_worth_polishing: part.count == 1 or part.count == parent.count }
 }
+
+// How many boxes it would lead to, itself included, if it were split down to single cells.
+spec fn Task.most_boxes(self) -> Int { 2 * @survey.box.cells() - 1 }
 
 pub fn search<E>(
   f: fn(Complex) -> Complex fails E,
@@ -39,6 +42,7 @@ pub fn search<E>(
     every rest in result.unresolved { is_vouched_for(rest.box, rest.count, whole) }
   }
 
+  proof has_a_cell(whole.box)
   var zeros = List<Zero>(), unresolved = List<Unresolved>()
   var pending: List<Task> = [Task.of(whole, whole)]
   while pending.pop() is some(task) {
@@ -63,6 +67,9 @@ pub fn search<E>(
     invariant every zero in zeros { is_vouched_for(zero.box, zero.multiplicity, whole) }
     invariant every rest in unresolved { is_vouched_for(rest.box, rest.count, whole) }
 
+    invariant every each in pending { each.most_boxes() >= 1 }
+    decreases pending.sum(each => each.most_boxes())
+
     next = task.survey
     if next.count == 0 { continue }
 
@@ -79,6 +86,9 @@ pub fn search<E>(
 
     match split(f, next, region_pace) {
       :parts(low, high) => {
+        proof tiles_share_cells(next.box, low.box, high.box)
+        proof has_a_cell(low.box)
+        proof has_a_cell(high.box)
         pending.push(Task.of(high, next))
         pending.push(Task.of(low, next))
       }
