@@ -89,6 +89,7 @@ pub fn search<E>(
         proof tiles_share_cells(next.box, low.box, high.box)
         proof has_a_cell(low.box)
         proof has_a_cell(high.box)
+        prove Task.of(low, next).most_boxes() + Task.of(high, next).most_boxes() < task.most_boxes()
         pending.push(Task.of(high, next))
         pending.push(Task.of(low, next))
       }

@@ -62,6 +62,13 @@ fn Pace.shortest_step(self, at: Complex) -> F64 {
   max(@resolution * max(at.re.abs(), at.im.abs()), @min_step)
 }
 
+// Each step turns by less than a radian, and adding that to a float this large leaves it as it was.
+// So no walk's angle is larger, however long it is.
+const angle_bound = 1 << 56
+
+// How many times a walk's value has circled the origin, counterclockwise.
+pub type Turns = Int where -angle_bound <= it <= angle_bound
+
 pub type Walk {
   pace: Pace,
   origin: Complex,
@@ -71,11 +78,12 @@ pub type Walk {
   next_length: F64,
   pub readonly steps: Int = 0,
   // How far the function's value has turned about the origin, in radians.
-  pub readonly angle: F64 = 0.0,
+  angle: F64 = 0.0,
   // The integral of z d(ln f). So that it can't overflow, z is taken from `origin` in units of
   // `size`.
   moment: Complex = Complex(0.0, 0.0),
 }
+  claim @angle.abs() <= angle_bound
 
 // A step that was taken, and how much the logarithm changed over it.
 data Step { length: F64, change: Complex }
@@ -101,6 +109,7 @@ pub fn Walk.go_to<E>(edit self, f: fn(Complex) -> Complex fails E, end: Complex)
   var previous: Step? = none
   while @at != end {
     invariant identical(@at, old @at) or Rectangle.between(old @at, end).contains(@at)
+    invariant @angle.abs() <= angle_bound
 
     // Each step either passes a float, or is refused and tried again shorter.
     decreases (floats_between(@at, end), @next_length.ordered_bits())
@@ -122,7 +131,9 @@ pub fn Walk.go_to<E>(edit self, f: fn(Complex) -> Complex fails E, end: Complex)
     growth = if is_short and @steps < starting_steps { starting_growth } else { usual_growth }
     planned = replace(edit @next_length, step.length * (target_strain / strain).clamp(0.25, growth))
     if strain > target_strain and @next_length < shortest { fail :zero_or_jump(@at) }
-    if strain > 1 {
+
+    // The strain already limits the turn, but the prover can't see that through `hypot`.
+    if not (strain <= 1 and step.change.im.abs() < 1) {
       // Rounding adds at most a quarter to a step, so the next try should always be shorter.
       if not (@next_length < planned) { fail :zero_or_jump(@at) }
       prove @next_length.ordered_bits() < planned.ordered_bits()
@@ -141,6 +152,14 @@ pub fn Walk.go_to<E>(edit self, f: fn(Complex) -> Complex fails E, end: Complex)
 // How many floats there are to pass, across and up or down.
 spec fn floats_between(a: Complex, b: Complex) -> Int {
   (rank(a.re) - rank(b.re)).abs() + (rank(a.im) - rank(b.im)).abs()
+}
+
+// The whole turns of a walk that has come back to its start.
+pub fn Walk.turns(self) -> Turns {
+  // Nothing is ever clamped.
+  claim F64(result) == (@angle / tau).round()
+
+  (@angle / tau).round().to_int_clamped(-angle_bound, angle_bound)
 }
 
 // Estimates the mean of the zeros inside a walk that has come back to its start.

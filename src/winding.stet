@@ -1,11 +1,10 @@
 // The argument principle: an analytic function has as many zeros in a box as the number of times
 // that its value circles the origin along the boundary.
 
-import math { tau }
 import ./complex { Complex }
 import ./problem { Problem }
 import ./rectangle { Rectangle }
-import ./walk { Pace, Walk }
+import ./walk { Pace, Turns, Walk }
 
 // The whole region's boundary has to keep further from a zero than a later walk needs to, since
 // the boxes inside will go along it again.
@@ -23,7 +22,7 @@ const first_gap_factor = 5.0
 pub data Survey {
   box: Rectangle,
   // Its zeros, less its poles.
-  count: Int,
+  count: Turns,
   // Roughly the mean of its zeros, if it has any.
   centroid: Complex,
   mean_step: F64,
@@ -46,7 +45,7 @@ pub fn survey<E>(f: fn(Complex) -> Complex fails E, box: Rectangle, pace: Pace) 
     walk.go_to(f, corner)
   }
 
-  count = (walk.angle / tau).round().to_int() else panic("each step turns by less than a radian")
+  count = walk.turns()
   centroid = if count > 0 { walk.centroid() } else { box.center() }
   steps = F64(walk.steps)
   Survey { box, count, centroid, mean_step: 2 * (box.width() / steps + box.height() / steps) }
