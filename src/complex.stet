@@ -72,7 +72,7 @@ pub fn Complex.powi(self, exponent: Int) -> Complex {
   var power = Complex(1.0, 0.0), square = if exponent < 0 { 1 / self } else { self }
   var rest = exponent
   while rest != 0 {
-    decreases rest.abs()
+    decreases max(rest, -rest)
 
     if rest % 2 != 0 { power = power * square }
     square = square * square

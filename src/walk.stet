@@ -35,6 +35,8 @@ const strict_period = 256
 const strict_steps = 32
 const strictness = 3.0
 
+type PeriodStep = Int where 0 <= it < strict_period
+
 // A zero and a pole on either side of the line make a whole turn between them, but from a little
 // way off they nearly cancel. The limits above only catch such a pair in a step of up to this many
 // times the gap between the two.
@@ -76,7 +78,10 @@ pub type Walk {
   pub readonly at: Complex,
   logarithm: Complex,
   next_length: F64,
-  pub readonly steps: Int = 0,
+  // It's a float, so that no walk is too long to count them.
+  pub readonly steps: F64 = 0.0,
+  // How many of those were in the current `strict_period`.
+  period_steps: PeriodStep = 0,
   // How far the function's value has turned about the origin, in radians.
   angle: F64 = 0.0,
   // The integral of z d(ln f). So that it can't overflow, z is taken from `origin` in units of
@@ -122,7 +127,7 @@ pub fn Walk.go_to<E>(edit self, f: fn(Complex) -> Complex fails E, end: Complex)
 
     // A step that could span a pair is no crawl, and a leap from it might land beyond one.
     is_short = step.length < gap
-    is_strict = is_short and @steps % strict_period >= strict_period - strict_steps
+    is_strict = is_short and @period_steps >= strict_period - strict_steps
     strain = max(
       step.strain(previous) * @pace.fineness * if is_strict { strictness } else { 1.0 },
       step.pair_strain(previous, gap),
@@ -143,6 +148,7 @@ pub fn Walk.go_to<E>(edit self, f: fn(Complex) -> Complex fails E, end: Complex)
     @angle += step.change.im
     @moment += (@at - @origin + (next - @at) / 2) / @size * step.change
     @steps += 1
+    @period_steps = (@period_steps + 1) % strict_period
     @at = next
     @logarithm = logarithm
     previous = step

@@ -47,7 +47,7 @@ pub fn survey<E>(f: fn(Complex) -> Complex fails E, box: Rectangle, pace: Pace) 
 
   count = walk.turns()
   centroid = if count > 0 { walk.centroid() } else { box.center() }
-  steps = F64(walk.steps)
+  steps = walk.steps
   Survey { box, count, centroid, mean_step: 2 * (box.width() / steps + box.height() / steps) }
 }
 
