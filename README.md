@@ -46,6 +46,7 @@ Any `max_step` takes the place of the rule, so a large one sees less than none d
 ## What's proved
 These hold for any function, and for calls that fail too:
 - `f` is never called outside the region.
+- If a call fails at a point, with `zero_or_jump` or `not_finite`, that point is on the region's boundary. So trouble on a dividing line never fails it.
 - Neither call panics, unless `f` does.
 - Both calls end, if each call of `f` does. That puts no useful limit on how long they take.
 

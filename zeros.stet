@@ -35,6 +35,7 @@ pub fn count<E>(f: fn(Complex) -> Complex fails E, region: Rectangle, max_step: 
       and whole.count == result
   }
 
+  claim if fails Problem(problem) and problem.place() is some(z) { region.has_on_boundary(z) }
   claim terminates
 
   winding.survey_region(f, region, max_step).count
@@ -59,6 +60,7 @@ pub fn find<E>(
   claim if succeeds { result.is_in(region) and result.is_precise(tolerance) }
   claim if succeeds { result.has_no_overlap() }
   claim if succeeds { result.is_in_order() }
+  claim if fails Problem(problem) and problem.place() is some(z) { region.has_on_boundary(z) }
   claim terminates
 
   if not (tolerance > 0 and tolerance.is_finite()) { fail :bad_tolerance }

@@ -19,6 +19,14 @@ pub type Problem =
   // The count kept changing as the boundary was sampled more finely.
   | unsteady_count
 
+// The point at which the function couldn't be followed, if that's the problem.
+pub spec fn Problem.place(self) -> Complex? {
+  match self {
+    :not_finite(z) | :zero_or_jump(z) => z
+    :bad_region | :bad_tolerance | :bad_max_step | :poles(_) | :unsteady_count => none
+  }
+}
+
 pub Problem is Shown {
   fn text(self) -> Text {
     match self {

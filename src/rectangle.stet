@@ -123,6 +123,10 @@ internal spec fn Rectangle.encloses(self, inner: Rectangle) -> Bool {
   @left <= inner.left and inner.right <= @right and @bottom <= inner.bottom and inner.top <= @top
 }
 
+pub spec fn Rectangle.has_on_boundary(self, z: Complex) -> Bool {
+  @contains(z) and not @surrounds(z)
+}
+
 // Whether z is inside the rectangle, and not on its boundary.
 internal spec fn Rectangle.surrounds(self, z: Complex) -> Bool {
   @left < z.re < @right and @bottom < z.im < @top

@@ -109,6 +109,10 @@ pub fn Walk.start<E>(f: fn(Complex) -> Complex fails E, at: Complex, size: F64, 
 // Walks on to `end`, which has to be straight across, up or down.
 pub fn Walk.go_to<E>(edit self, f: fn(Complex) -> Complex fails E, end: Complex) fails Problem | E {
   claim if succeeds { @at == end }
+  claim if fails Problem(problem) {
+    problem.place() is some(z)
+      and (identical(z, old @at) or Rectangle.between(old @at, end).contains(z))
+  }
 
   longest = min((end - @at).abs() / steps_per_line, @pace.max_step) / @pace.fineness
   var previous: Step? = none

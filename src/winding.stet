@@ -36,11 +36,14 @@ pub spec fn was_counted(box: Rectangle, count: Int) -> Bool {
 pub fn survey<E>(f: fn(Complex) -> Complex fails E, box: Rectangle, pace: Pace) -> Survey
     fails Problem | E {
   claim if succeeds { identical(result.box, box) }
+  claim if fails Problem(problem) and box.has_area() {
+    problem.place() is some(z) and box.has_on_boundary(z)
+  }
 
   corners = box.corners()
   var walk = Walk.start(f, corners[3], box.longer_side(), pace)
-  for corner in corners {
-    invariant if box.has_area() { box.contains(walk.at) }
+  for side, corner in corners {
+    invariant if box.has_area() { walk.at == corners[(side + 3) % 4] }
 
     walk.go_to(f, corner)
   }
@@ -69,6 +72,7 @@ pub fn survey_region<E>(
   }
 
   claim if succeeds { was_counted(result.box, result.count) }
+  claim if fails Problem(problem) and problem.place() is some(z) { region.has_on_boundary(z) }
 
   if not region.is_proper() { fail :bad_region }
   pace = region_pace(region, max_step)

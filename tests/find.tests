@@ -78,6 +78,17 @@ test "a pole that comes to light is reported" {
   expect found.unresolved is [left] and left.count == 2 and left.reason == :pole_inside
 }
 
+test "a zero or a pole on any side or corner fails the search, which says where" {
+  at = Complex(1.0, each(0.3, 1.0)) * Complex.i().powi(each(0..4))
+  power = each(1, 2, -1)
+  _ = zeros.find(z => (z - at).powi(power) * z, square(1.0), 1e-9) catch problem {
+    expect problem is :zero_or_jump(z) | :not_finite(z) and (z - at).abs() < 1e-12
+    return
+  }
+
+  expect false
+}
+
 test "a bad tolerance is refused" {
   tolerance = each(0.0, -1.0, F64.nan(), F64.infinity())
   expect zeros.find(z => z, square(1.0), tolerance) fails :bad_tolerance
