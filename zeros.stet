@@ -55,6 +55,7 @@ pub fn find<E>(
       and whole.count == result.count
   }
 
+  claim (fails :bad_tolerance) == not (0 < tolerance < F64.infinity())
   claim if succeeds { result.adds_up() }
   claim if succeeds { result.was_all_counted() }
   claim if succeeds { result.is_in(region) and result.is_precise(tolerance) }

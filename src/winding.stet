@@ -74,6 +74,11 @@ pub fn survey_region<E>(
   claim if succeeds { was_counted(result.box, result.count) }
   claim if fails Problem(problem) and problem.place() is some(z) { region.has_on_boundary(z) }
 
+  // Good arguments are never called bad.
+  claim (fails :bad_region) == not region.is_proper()
+  claim (fails :bad_max_step)
+    == (region.is_proper() and max_step is some(limit) and not (limit > 0))
+
   if not region.is_proper() { fail :bad_region }
   pace = region_pace(region, max_step)
   if not (pace.max_step > 0) { fail :bad_max_step }

@@ -79,6 +79,19 @@ test "bad arguments are refused" {
   expect zeros.count(z => z, square(1.0), each(0.0, -1.0, F64.nan())) fails :bad_max_step
 }
 
+test "a region is refused if any of its edges is out of place" {
+  edge = each(1.0, 2.0, -F64.infinity(), F64.nan())
+  region = each(
+    Rectangle { ..square(1.0), left: edge },
+    Rectangle { ..square(1.0), right: -edge },
+    Rectangle { ..square(1.0), bottom: edge },
+    Rectangle { ..square(1.0), top: -edge },
+  )
+
+  expect zeros.count(z => z, region) fails :bad_region
+  expect zeros.find(z => z, region, 1e-9) fails :bad_region
+}
+
 data Stop {}
 
 test "the function's own failure ends the call" {
