@@ -12,6 +12,13 @@ test "a box is halved when its middle is clear" {
     and (low.count, high.count) == (1, 2)
 }
 
+test "a box is cut across its longer side" {
+  wide = Rectangle { ..square, right: 1.5 }
+  tall = Rectangle { ..square, top: 1.5 }
+  expect wide.cut(0.5) == (Rectangle { ..wide, right: 0.25 }, Rectangle { ..wide, left: 0.25 })
+  expect tall.cut(0.5) == (Rectangle { ..tall, top: 0.25 }, Rectangle { ..tall, bottom: 0.25 })
+}
+
 test "a line on or near a zero is moved" {
   root = Complex(each(0.0, 1e-12, -1e-6, 1e-3), 0.3)
   times = each(1, 2)
@@ -24,6 +31,42 @@ test "a line through a point where the function is NaN is moved" {
   expect split_square(z => if z.re == 0 and z.im.abs() < 0.5 { z * F64.nan() } else { z - 0.5 })
       is :parts(low, _)
     and low.box.right != 0
+}
+
+// The line's foot is visited to check the line, and then to count each part. Once, it gives NaN.
+test "a line is moved at whatever stage it can't be followed" {
+  bad_visit = each(1, 2, 3)
+  var visits = 0
+  halves = split(
+    z => {
+      if z != Complex(0.0, -1.0) { return z - 0.5 }
+      visits += 1
+      if visits == bad_visit { z * F64.nan() } else { z - 0.5 }
+    },
+    survey(z => z - 0.5, square, any_step),
+    any_step,
+  )
+
+  expect halves is :parts(low, high) and low.box.right != 0 and (low.count, high.count) == (0, 1)
+}
+
+test "a line is tried in seven places" {
+  var lines = Set<Int>()
+  expect split_square(z => {
+    if z.re.abs() == 1 or z.im.abs() == 1 { return z }
+    lines.add(Int(z.re * 1000))
+    z * F64.nan()
+  }) == :refused(:no_clear_line)
+
+  expect lines.size == 7 and lines.keys().first() == 0
+}
+
+test "the parts are counted within the step limit" {
+  pace = Pace { max_step: 0.001 }
+  parent = survey(z => z - 0.5, square, pace)
+  expect split(z => z - 0.5, parent, pace) is :parts(low, high)
+    and low.mean_step <= 0.001
+    and high.mean_step <= 0.001
 }
 
 test "a split is refused when zeros block every line" {
@@ -41,10 +84,12 @@ test "a split is refused when the parts don't add up to the parent" {
 }
 
 test "a split is refused when it shows a pole" {
-  expect split_square(z => (z - 0.5).powi(3) / (z + 0.5)) == :refused(:pole_inside)
+  pole = each(-0.5, 0.5)
+  expect split_square(z => (z + pole).powi(3) / (z - pole)) == :refused(:pole_inside)
 }
 
 test "a box with no float across it can't be cut" {
   next = F64(1).nextafter(2.0)
   expect Rectangle { left: 1.0, right: next, bottom: 1.0, top: next }.cut(0.5) is none
+  expect Rectangle { left: 0.0, right: 1e-20, bottom: 1.0, top: next }.cut(0.5) is none
 }

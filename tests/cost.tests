@@ -28,6 +28,17 @@ test "a plain function is counted in a few thousand calls" {
   expect cost.count == 1 and cost.counting_calls <= 3000
 }
 
+test "a plain function stays within that limit on a region of any shape" {
+  thin = each(0.1, 1e-3, 1e-9)
+  region = each(
+    Rectangle { ..square(1.0), left: -thin, right: thin },
+    Rectangle { ..square(1.0), bottom: -thin, top: thin },
+  )
+
+  cost = cost_of(z => z, region, none)
+  expect cost.count == 1 and cost.counting_calls <= 15_000
+}
+
 test "a large or infinite step limit gives the cheap count" {
   cost = cost_of(z => z - 0.3, square(1.0), each(F64.infinity(), F64.max_value(), 1.0))
   expect cost.count == 1 and cost.counting_calls <= 150

@@ -72,6 +72,44 @@ test "a function that changes between passes has no count" {
   }, square(1.0)) fails :unsteady_count
 }
 
+// Counts a function that has this many zeros on each pass round the square. Returns the count, and
+// how many calls each pass took.
+fn count_in_passes(zero_counts: [Int], max_step: F64) -> (Int, List<Int>) {
+  var corner_visits = 0, calls = List<Int>()
+  count = zeros.count(z => {
+    if z == Complex(-1.0, 1.0) { corner_visits += 1 }
+    pass = (corner_visits - 1) / 2
+    calls.grow_to(pass + 1, 0)
+    calls[pass] += 1
+    z.powi(zero_counts[pass])
+  }, square(1.0), max_step)
+
+  (count, calls)
+}
+
+test "the count is the first that comes twice running, in at most four passes" {
+  expect count_in_passes([1, 1], 1.0).0 == 1
+  expect count_in_passes([1, 2, 2], 1.0).0 == 2
+  expect count_in_passes([2, 1, 2, 2], 1.0).0 == 2
+  expect count_in_passes([1, 2, 1, 2], 1.0) fails :unsteady_count
+}
+
+// The steps are set by the limit in one case, and by how fast the function turns in the other.
+test "each pass is about twice as fine as the one before" {
+  (least, max_step) = each((0, 0.01), (100, F64.infinity()))
+  (_, calls) = count_in_passes([least, least + 1, least, least], max_step)
+  expect calls.size == 4
+  for pass in 1..4 { expect 10 * calls[pass] >= 18 * calls[pass - 1] }
+}
+
+test "a value is refused if either of its parts isn't finite" {
+  bad = each(F64.nan(), F64.infinity())
+  value = each(Complex(bad, 1.0), Complex(1.0, bad))
+  expect zeros.count(z => if z.re == 1 { value } else { z }, square(1.0)) fails :not_finite(
+    Complex(1.0, -1.0)
+  )
+}
+
 test "bad arguments are refused" {
   right = each(-1.0, -2.0, F64.infinity(), F64.nan())
   expect zeros.count(z => z, Rectangle { ..square(1.0), right }) fails :bad_region

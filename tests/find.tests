@@ -54,6 +54,19 @@ test "a zero just inside the boundary is found, and its neighbor outside isn't" 
   expect_located(zeros.find(z => product(roots, z), square(1.0), 1e-9), roots[..1], 1e-9)
 }
 
+// The boxes inside go along the boundary again, so the region's count mustn't pass where they
+// can't.
+test "a zero within rounding of the boundary either fails the call or is located" {
+  root = Complex(1 - F64.epsilon() * F64(each(1..200)), 0.3)
+  roots = [root, Complex(-0.5, 0.0)]
+  found = zeros.find(z => product(roots, z), square(1.0), 1e-9) catch problem {
+    expect problem is :zero_or_jump(z) and (z - root).abs() < 1e-13
+    return
+  }
+
+  expect_located(found, roots, 1e-9)
+}
+
 // Multiplied out, (z - 1)^3 is nothing but rounding error within about 1e-5 of its zero.
 test "a zero that rounding blurs is left in a small unresolved box" {
   found = zeros.find(z => (((z - 3) * z + 3) * z - 1) * (z + 0.5), square(2.0), 1e-10)

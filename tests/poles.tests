@@ -170,6 +170,19 @@ test "poles outside don't hide a zero that's 1/10,000 of the longer side from th
   expect_found(z => scene.value(z / size), region, roots, 1e-11 * size)
 }
 
+// A walk starts at a corner with a burst of speed, and turns the others with no step to go by.
+test "poles just past a corner don't hide a zero" {
+  turn = Complex.i().powi(each(0..4))
+  offsets = [Complex(2e-4, 0.0), polar(2e-4, 0.7), polar(2e-4, -0.7)].first_items(each(1..=3))
+  for n in 0..60 {
+    root = Complex(1 - 1e-5, -1 + 4e-4 * F64(1.1).powi(n))
+    roots = cancelling_roots(offsets).map(offset => (root + offset) * turn)
+    poles = offsets.map(offset => (root + offset) * turn)
+    expect zeros.count(z => product(roots, z) / product(poles, z), square(1.0))
+      == roots.count(z => square(1.0).contains(z))
+  }
+}
+
 test "a step limit of the distance between them reveals a closer pair" {
   root = Complex(each(0.3, 0.999_99), 0.000_995)
   pole = root + Complex(0.0, 1e-5)

@@ -40,6 +40,13 @@ test "a zero is found at any scale" {
   expect_located(found, [root], size * 1e-12)
 }
 
+test "a zero is found where the sum of two edges would overflow" {
+  region = Rectangle { left: 1e308, right: 1.7e308, bottom: -1.7e308, top: -1e308 }
+  root = Complex(1.2e308, -1.5e308)
+  expect region.center() == Complex(1.35e308, -1.35e308)
+  expect_located(zeros.find(z => (z - root) / 1e308, region, 1e298), [root], 1e298)
+}
+
 test "a zero is found in a sliver of a region" {
   sliver = Rectangle { left: 0.0, right: 1e3, bottom: -1e-9, top: 1e-9 }
   expect_located(
