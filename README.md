@@ -46,20 +46,32 @@ Any `max_step` takes the place of the rule, so a large one sees less than none d
 ## What's proved
 These hold for any function, and for calls that fail too:
 - `f` is never called outside the region.
-- If a call fails at a point, with `zero_or_jump` or `not_finite`, that point is on the region's boundary. So trouble on a dividing line never fails it.
-- Neither call panics, unless `f` does.
 - Both calls end, if each call of `f` does. That puts no useful limit on how long they take.
+- Neither call panics, unless `f` does. Running out of memory isn't covered.
+- If a call fails with `zero_or_jump` or `not_finite`, the point that it gives is on the region's boundary.
+- `find` fails with `bad_tolerance` just when the tolerance isn't finite and more than 0.
+
+The first three rest on checks that run at each step along a line, since the prover can't follow that arithmetic: the step moves and stays on the line, the value turns by less than a radian, and a refused step is tried again shorter. Otherwise the function counts as one that can't be followed there.
 
 These hold for any function, whenever `find` returns:
 - The multiplicities and the counts of the unresolved boxes add up exactly to the count for the whole region, and each is at least 1.
 - Every reported box was itself counted, and its multiplicity or count is what that gave.
-- Every reported zero and box is in the region, and no point is inside two boxes.
+- Every reported zero and box is in the region, and no point is inside two boxes, though they may share an edge.
 - The zeros are listed by real part, and then by imaginary part.
-- The two parts of a split cover their parent exactly, and each got its count from a walk round that part.
+- The two parts of a split cover their parent exactly, and each was itself counted.
 - Its count is worked out by the same routine as `count`'s, from the same region and `max_step`.
 
 These are checked on every call, and it's proved that no answer gets past the checks:
 - A split is accepted only if its parts' counts add up to the parent's.
 - A reported zero is in its box, and every corner of that box is within the tolerance of it.
 
-The rest is only tested, against functions whose zeros are known: that a box's count is its true number of zeros, the rule for poles just outside and what it costs, that the two calls' counts agree, that lines move away from zeros, and that zeros get resolved.
+**The proofs stop at the count of a box.** That it's the true number of zeros there is only tested, against functions whose zeros are known. So a reported zero is proved to be near a true one only if its box's count is right.
+
+These are only tested too:
+- That a call succeeds when it should, that zeros get resolved, and that lines move away from them.
+- That a zero or a pole on the boundary fails the call, and that the point it gives is near that one.
+- That a bad region or `max_step` fails the call, and so does a failure of `f`.
+- The rule for poles just outside, and what it costs.
+- That samples keep to `max_step`, and that the two calls' counts agree.
+
+`stet add` proves the claims again, to see that the loops end. That takes about half a minute, and it then has no panic, guard or loop to warn of. slow/adding.sh tests that.
