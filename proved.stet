@@ -8,7 +8,8 @@ pub port AnyFunction {
 
 pub data Failed {}
 
-// The function is never called outside the region, even by a call that goes on to fail.
+// The first claim of each is that the function is never called outside the region, even by a call
+// that goes on to fail.
 pub fn count_for_any_function(region: Rectangle, max_step: F64?) -> Int {
   claim before AnyFunction.value(z) { region.contains(z) }
   claim never panics

@@ -2,6 +2,7 @@
 
 pub module
 
+// Without `must terminate`, a program that adds the package would be warned of its loops.
 must only panic explicitly
 must terminate
 

@@ -78,7 +78,7 @@ pub type Walk {
   pub readonly at: Complex,
   logarithm: Complex,
   next_length: F64,
-  // It's a float, so that no walk is too long to count them.
+  // How many steps it has taken. As a float, this can't overflow.
   pub readonly steps: F64 = 0.0,
   // How many of those were in the current `strict_period`.
   period_steps: PeriodStep = 0,

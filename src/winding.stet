@@ -50,8 +50,8 @@ pub fn survey<E>(f: fn(Complex) -> Complex fails E, box: Rectangle, pace: Pace) 
 
   count = walk.turns()
   centroid = if count > 0 { walk.centroid() } else { box.center() }
-  steps = walk.steps
-  Survey { box, count, centroid, mean_step: 2 * (box.width() / steps + box.height() / steps) }
+  mean_step = 2 * (box.width() / walk.steps + box.height() / walk.steps)
+  Survey { box, count, centroid, mean_step }
 }
 
 // How to walk in the caller's region. A step limit of theirs replaces the lookout for pairs.
