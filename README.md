@@ -74,4 +74,4 @@ These are only tested too:
 - The rule for poles just outside, and what it costs.
 - That samples keep to `max_step`, and that the two calls' counts agree.
 
-`stet add` proves the claims again, to see that the loops end. That takes about half a minute, and it then has no panic, guard or loop to warn of. slow/adding.sh tests that.
+`stet add` proves the claims again, to see that the loops end. That can take a minute, and it then has no panic, guard or loop to warn of. slow/adding.sh tests that.
