@@ -57,6 +57,15 @@ test "a sharp resonance's reflection has its zero found" {
   expect_found(z => (z - root) / (z - root.conj()), region, [root], 1e-9)
 }
 
+// The last zero is below the strip, and its pole is above. A walk that saw them from just one side
+// would count a zero there.
+test "a pair that straddles a thin region isn't taken for a zero that's elsewhere" {
+  strip = Rectangle { left: 0.0, right: 1.0, bottom: 0.0, top: 1e-5 }
+  roots = [Complex(0.2, 5e-6), Complex(0.95, 5e-6), Complex(0.7, -1e-4)]
+  poles = [Complex(0.95, 2.05e-4), Complex(0.7, 1e-4)]
+  expect_found(z => product(roots, z) / product(poles, z), strip, roots[..2], each(0.05, 1e-9))
+}
+
 // The rest of the function, which has no zeros or poles.
 type Background = flat | turning | bending
 
