@@ -128,16 +128,17 @@ fn draw_scene(edit rng: random.Rng, gap: F64, pole_count: PoleCount) -> Scene {
     }
 
     if not region.contains(root) or poles.any(pole => region.contains(pole)) { continue }
-
-    // The rule only covers zeros that are this far from every pole.
-    if roots.any(z => region.contains(z) and poles.any(pole => (z - pole).abs() < 0.999 * gap)) {
-      continue
-    }
+    if is_beyond_the_rule(region, roots, poles, gap) { continue }
 
     background = Background.all[rng.below(3)]
     rate = polar(F64(200).pow(rng.float()), tau * rng.float())
     return Scene { region, roots, poles, background, rate }
   }
+}
+
+// The rule only covers zeros that are `gap` from every pole.
+fn is_beyond_the_rule(region: Rectangle, roots: [Complex], poles: [Complex], gap: F64) -> Bool {
+  roots.any(z => region.contains(z) and poles.any(pole => (z - pole).abs() < 0.999 * gap))
 }
 
 type PoleCount = Int where 1 <= it <= 3
@@ -177,6 +178,46 @@ test "poles outside don't hide a zero that's 1/10,000 of the longer side from th
 
   roots = scene.roots_inside().map(root => root * size)
   expect_found(z => scene.value(z / size), region, roots, 1e-11 * size)
+}
+
+// Draws a strip with poles in each of several places along it. Their zeros may be in the strip, or
+// on either side of it.
+fn draw_strip(edit rng: random.Rng, pole_count: PoleCount) -> Scene {
+  gap = 1e-4 * F64(3).pow(rng.float())
+  thickness = gap * F64(100).pow(-rng.float())
+  (along, region) = if rng.below(2) == 0 {
+    (Complex(1.0, 0.0), Rectangle { left: 0.0, right: 1.0, bottom: 0.0, top: thickness })
+  } else {
+    (Complex.i(), Rectangle { left: -thickness, right: 0.0, bottom: 0.0, top: 1.0 })
+  }
+
+  var roots = List<Complex>(), poles = List<Complex>()
+  places = 2 + rng.below(8)
+  for place in 0..places {
+    across = if rng.below(2) == 0 { thickness * rng.float() } else { gap * (2 * rng.float() - 1) }
+    root = along * Complex((F64(place) + 0.1 + 0.8 * rng.float()) / F64(places), across)
+    offsets = List.filled_by(pole_count, _ => polar(gap, tau * rng.float()))
+    new_poles = offsets.map(offset => root + offset)
+    new_roots = cancelling_roots(offsets).map(offset => root + offset)
+    if new_poles.any(pole => region.contains(pole)) { continue }
+    if is_beyond_the_rule(region, new_roots, new_poles, gap) { continue }
+    poles.extend(new_poles)
+    roots.extend(new_roots)
+  }
+
+  Scene { region, roots, poles, background: :flat, rate: Complex(0.0, 0.0) }
+}
+
+test "each box holds what's reported, wherever the poles round a strip are" (
+  seed: u64,
+  pole_count: PoleCount,
+) {
+  var rng = random.new(seed)
+  for _ in 0..3 {
+    scene = draw_strip(edit rng, pole_count)
+    tolerance = F64(10).pow(-0.5 - 10 * rng.float().powi(3))
+    expect_found(z => scene.value(z), scene.region, scene.roots_inside(), tolerance)
+  }
 }
 
 // A walk starts at a corner with a burst of speed, and turns the others with no step to go by.
