@@ -44,6 +44,8 @@ internal fn Rectangle.between(a: Complex, b: Complex) -> Rectangle {
 
 internal fn Rectangle.longer_side(self) -> F64 { max(@width(), @height()) }
 
+internal fn Rectangle.shorter_side(self) -> F64 { min(@width(), @height()) }
+
 // Cuts across the longer side, this share of the way along it, and returns the left and right or
 // the lower and upper parts. Returns none if rounding would leave one of them empty.
 internal fn Rectangle.cut(self, share: F64) -> (Rectangle, Rectangle)? {

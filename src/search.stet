@@ -7,7 +7,7 @@ import ./problem { Problem }
 import ./rectangle { Rectangle, has_a_cell, tiles_share_cells }
 import ./split { split }
 import ./walk { Pace }
-import ./winding { Survey, survey, was_counted }
+import ./winding { Survey, inner_pace, survey, was_counted }
 
 // A box that's still to be searched. It's worth polishing if it has one zero, or if the split that
 // made it left all the zeros together, as every split does to a repeated one.
@@ -74,7 +74,7 @@ pub fn search<E>(
     if next.count == 0 { continue }
 
     polished = if task.is_worth_polishing {
-      polished_zero(f, next, tolerance, region_pace.max_step)
+      polished_zero(f, next, tolerance, region_pace)
     } else {
       none
     }
@@ -111,7 +111,7 @@ fn polished_zero<E>(
   f: fn(Complex) -> Complex fails E,
   outer: Survey,
   tolerance: F64,
-  max_step: F64,
+  region_pace: Pace,
 ) -> Zero? fails E {
   proved require outer.box.has_area()
 
@@ -126,7 +126,7 @@ fn polished_zero<E>(
   // The corners of this box are just within the tolerance.
   box = outer.box.around(at, 0.68 * tolerance)
   if not box.is_proper() { return none }
-  inner = survey(f, box, Pace { max_step }) catch Problem(_) { return none }
+  inner = survey(f, box, inner_pace(region_pace, box)) catch Problem(_) { return none }
   if inner.count == outer.count { zero_at(at, inner, tolerance) } else { none }
 }
 

@@ -4,7 +4,7 @@ import ./complex { Complex }
 import ./problem { Problem }
 import ./rectangle { Rectangle }
 import ./walk { Pace, Walk }
-import ./winding { Survey, survey, was_counted }
+import ./winding { Survey, inner_pace, survey, was_counted }
 
 // Where to try the line, as shares of the box's longer side. They're uneven, so that evenly spaced
 // zeros don't block them all.
@@ -51,10 +51,9 @@ pub fn split<E>(f: fn(Complex) -> Complex fails E, parent: Survey, region_pace: 
     was_counted(low.box, low.count) and was_counted(high.box, high.count)
   }
 
-  // A pole outside can only lower a part's count, and then the counts don't add up. So the parts
-  // don't pay to look out for pairs until that has happened.
+  // The parts don't pay for the region's whole lookout until their counts have failed to add up.
   max_step = region_pace.max_step
-  var reason = Reason.no_clear_line, pace = Pace { max_step }
+  var reason = Reason.no_clear_line, pace = inner_pace(region_pace, parent.box)
   for moves, share in line_shares {
     (low_box, high_box) = parent.box.cut(share) else continue
     from = Complex(high_box.left, high_box.bottom)

@@ -60,6 +60,13 @@ pub fn region_pace(region: Rectangle, max_step: F64?) -> Pace {
   Pace { max_step: F64.infinity(), pair_gap: region.longer_side() * pair_gap_share }
 }
 
+// How to walk round a box inside the region, whose count will be checked against a larger box's.
+// Counts that are too low can't pass that check, unless another is too high. That takes a zero and
+// a pole on opposite sides of the box, so the walk only pays to look out for pairs that wide.
+pub fn inner_pace(region_pace: Pace, box: Rectangle) -> Pace {
+  Pace { ..region_pace, pair_gap: max(region_pace.pair_gap, box.shorter_side()) }
+}
+
 // Surveys the caller's region. No larger box vouches for this count, so it's taken more and more
 // finely until it comes out the same twice running.
 pub fn survey_region<E>(

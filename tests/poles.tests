@@ -66,6 +66,13 @@ test "a pair that straddles a thin region isn't taken for a zero that's elsewher
   expect_found(z => product(roots, z) / product(poles, z), strip, roots[..2], each(0.05, 1e-9))
 }
 
+// Here the box that would confirm a double zero holds just one, and the pair.
+test "nor is it taken for a repeat of a zero that's near it" {
+  strip = Rectangle { left: 0.0, right: 1.0, bottom: 0.0, top: 1e-5 }
+  roots = [Complex(0.85, 5e-6), Complex(0.05, 5e-6), Complex(0.12, -5e-5)]
+  expect_found(z => product(roots, z) / (z - Complex(0.12, 5e-5)), strip, roots[..2], 0.1)
+}
+
 // The rest of the function, which has no zeros or poles.
 type Background = flat | turning | bending
 
