@@ -20,17 +20,21 @@ fn Cancelling.value(self, z: Complex) -> Complex {
 
 data TooManyCalls {}
 
-fn search(f: Cancelling, left: F64, bottom: F64, tolerance: F64) -> zeros.Findings {
+fn find_within_budget(
+  f: fn(Complex) -> Complex,
+  region: Rectangle,
+  tolerance: F64,
+) -> zeros.Findings {
   var calls = 0
-  zeros.find(
-    z => {
-      calls += 1
-      if calls > 30_000 { fail TooManyCalls {} }
-      f.value(z)
-    },
-    Rectangle { left, right: 1.0, bottom, top: 1.0 },
-    tolerance,
-  )
+  zeros.find(z => {
+    calls += 1
+    if calls > 30_000 { fail TooManyCalls {} }
+    f(z)
+  }, region, tolerance)
+}
+
+fn search(f: Cancelling, left: F64, bottom: F64, tolerance: F64) -> zeros.Findings {
+  find_within_budget(z => f.value(z), Rectangle { left, right: 1.0, bottom, top: 1.0 }, tolerance)
 }
 
 // Each of these once took over a million calls.
@@ -44,6 +48,14 @@ test "a walk doesn't crawl through rounding error" {
   found = search(f, left, bottom, 1e-12)
   expect found.unresolved is [blurred] and blurred.count == f.multiplicity
   expect search(:long_series, -0.859, 0.000318, 1e-12) fails zeros.Problem.zero_or_jump(_)
+}
+
+// Near the double zero, the real part flips between two values in a pattern that repeats every few
+// floats. A walk could fall into step with that, and keep to the floats that give one of them.
+test "nor does it pick its way between the jumps" {
+  region = Rectangle { left: -2.0, right: 1.6, bottom: -2.0, top: 1.5 }
+  found = find_within_budget(z => ((z - 2.375) * z + 1.75) * z - 0.375, region, 1e-8)
+  expect_accounted_for(found, [0.375, 1.0, 1.0].map(re => Complex(re, 0.0)), 1e-8)
 }
 
 type Thousandths = Int where 10 <= it <= 999
