@@ -1,5 +1,6 @@
 // Functions whose values are mostly rounding error near their zeros.
 
+import random
 import zeros { Complex, Rectangle }
 import ./helpers { expect_accounted_for }
 
@@ -71,4 +72,46 @@ test "rounding error never passes for a zero" (
   found = search(f, -F64(left) / 1000, -F64(bottom) / 1000, tolerance)
   expect_accounted_for(found, List.filled(f.multiplicity, Complex(0.0, 0.0)), tolerance)
   if digits * f.multiplicity <= 12 { expect found.unresolved == [] }
+}
+
+// Multiplies out the polynomial with these roots, and returns its coefficients, highest first.
+fn coefficients(roots: [Complex]) -> List<Complex> {
+  var terms: List<Complex> = [Complex(1.0, 0.0)]
+  for root in roots {
+    terms.push(Complex(0.0, 0.0))
+    for i in reverse 1..terms.size { terms[i] -= root * terms[i - 1] }
+  }
+
+  terms
+}
+
+fn horner(terms: [Complex], z: Complex) -> Complex {
+  var value = Complex(0.0, 0.0)
+  for term in terms { value = value * z + term }
+  value
+}
+
+fn draw_eighths(edit rng: random.Rng) -> Complex { Complex(F64(rng.below(17) - 8) / 8, 0.0) }
+
+// The roots are eighths, so the coefficients are exact.
+test "a multiplied-out polynomial's repeated zero is soon located or given up" (seed: u64) {
+  var rng = random.new(seed)
+  for _ in 0..5 {
+    var roots = List.filled(2 + rng.below(2), draw_eighths(edit rng))
+    roots.push(draw_eighths(edit rng))
+    terms = coefficients(roots)
+    region = Rectangle {
+      left: -2.0,
+      right: 1.1 + rng.float(),
+      bottom: -2.0,
+      top: 1.1 + rng.float(),
+    }
+
+    tolerance = F64(10).pow(-7 - 3 * rng.float())
+    expect_accounted_for(
+      find_within_budget(z => horner(terms, z), region, tolerance),
+      roots,
+      tolerance,
+    )
+  }
 }
