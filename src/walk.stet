@@ -116,8 +116,13 @@ pub fn Walk.go_to<E>(edit self, f: fn(Complex) -> Complex fails E, end: Complex)
 
   longest = min((end - @at).abs() / steps_per_line, @pace.max_step) / @pace.fineness
   var previous: Step? = none
+
+  // A step never passes the point that was last refused. Otherwise a walk could pick its way
+  // through rounding errors, by keeping to the samples that happen to agree.
+  var stop = end
   while @at != end {
     invariant identical(@at, old @at) or Rectangle.between(old @at, end).contains(@at)
+    invariant identical(stop, end) or Rectangle.between(@at, end).contains(stop)
     invariant @angle.abs() <= angle_bound
 
     // Each step either passes a float, or is refused and tried again shorter.
@@ -125,7 +130,7 @@ pub fn Walk.go_to<E>(edit self, f: fn(Complex) -> Complex fails E, end: Complex)
 
     shortest = @pace.shortest_step(@at)
     gap = max(@pace.pair_gap, shortest)
-    next = toward(@at, end, max(min(@next_length, longest), shortest)) else fail :zero_or_jump(@at)
+    next = toward(@at, stop, max(min(@next_length, longest), shortest)) else fail :zero_or_jump(@at)
     logarithm = sample(f, next)
     step = Step { length: (next - @at).abs(), change: log_change(@logarithm, logarithm) }
 
@@ -146,6 +151,7 @@ pub fn Walk.go_to<E>(edit self, f: fn(Complex) -> Complex fails E, end: Complex)
       // Rounding adds at most a quarter to a step, so the next try should always be shorter.
       if not (@next_length < planned) { fail :zero_or_jump(@at) }
       prove @next_length.ordered_bits() < planned.ordered_bits()
+      stop = next
       continue
     }
 
@@ -156,6 +162,7 @@ pub fn Walk.go_to<E>(edit self, f: fn(Complex) -> Complex fails E, end: Complex)
     @at = next
     @logarithm = logarithm
     previous = step
+    if next == stop { stop = end }
   }
 }
 
