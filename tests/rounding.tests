@@ -115,3 +115,11 @@ test "a multiplied-out polynomial's repeated zero is soon located or given up" (
     )
   }
 }
+
+// Rounding blurs the zero by about 1e-5, and the line that halves the region is 2e-7 from it.
+test "a dividing line doesn't cut through a blurred zero" {
+  roots = List.filled(3, Complex(1.0, 0.0))
+  terms = coefficients(roots)
+  region = Rectangle { left: 0.999_900_45, right: 1.000_1, bottom: -7e-5, top: 9e-5 }
+  expect_accounted_for(find_within_budget(z => horner(terms, z), region, 1e-9), roots, 1e-9)
+}
