@@ -123,3 +123,21 @@ test "a dividing line doesn't cut through a blurred zero" {
   region = Rectangle { left: 0.999_900_45, right: 1.000_1, bottom: -7e-5, top: 9e-5 }
   expect_accounted_for(find_within_budget(z => horner(terms, z), region, 1e-9), roots, 1e-9)
 }
+
+test "a blurred zero is kept whole, however near it a line is first tried" (seed: u64) {
+  var rng = random.new(seed)
+  for _ in 0..20 {
+    roots = List.filled(3, draw_eighths(edit rng))
+    terms = coefficients(roots)
+    middle = roots[0].re + (rng.float() - 0.5) * F64(10).pow(-5 - 5 * rng.float())
+    reach = 1e-4 * (1 + rng.float())
+    region = Rectangle {
+      left: middle - reach,
+      right: middle + reach,
+      bottom: -reach * (0.5 + rng.float() / 2),
+      top: reach * (0.5 + rng.float() / 2),
+    }
+
+    expect_accounted_for(find_within_budget(z => horner(terms, z), region, 1e-9), roots, 1e-9)
+  }
+}
