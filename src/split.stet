@@ -14,6 +14,10 @@ const line_shares = [0.5, 0.437, 0.581, 0.349, 0.683, 0.227, 0.797]
 // That's doubled each time the line moves, in case the box is just crowded.
 const crowding_limit = 32.0
 
+// A line is checked at this slight angle. Along the line itself, one coordinate never changes, so a
+// rounding error can stay the same all the way and pass for part of the function.
+const lean = 1e-4
+
 // Why a box couldn't be split.
 pub type Reason =
   // The function couldn't be followed round the parts, wherever the line was put. Usually the box
@@ -57,7 +61,8 @@ pub fn split<E>(f: fn(Complex) -> Complex fails E, parent: Survey, region_pace: 
   for moves, share in line_shares {
     (low_box, high_box) = parent.box.cut(share) else continue
     from = Complex(high_box.left, high_box.bottom)
-    to = Complex(low_box.right, low_box.top)
+    across = Complex(low_box.right, low_box.top) - from
+    to = parent.box.nearest(from + across * Complex(1.0, lean))
     usual_step = min(parent.mean_step, (to - from).abs() / 8)
     if not is_clear(f, from, to, max_step, usual_step / crowding_limit.ldexp(moves)) { continue }
 

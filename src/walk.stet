@@ -106,7 +106,7 @@ pub fn Walk.start<E>(f: fn(Complex) -> Complex fails E, at: Complex, size: F64, 
   }
 }
 
-// Walks on to `end`, which has to be straight across, up or down.
+// Walks on to `end`, in a straight line.
 pub fn Walk.go_to<E>(edit self, f: fn(Complex) -> Complex fails E, end: Complex) fails Problem | E {
   claim if succeeds { @at == end }
   claim if fails Problem(problem) {
