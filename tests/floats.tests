@@ -1,5 +1,7 @@
 // Regions so small, or so far from the origin, that the gaps between floats matter.
 
+import math { tau }
+import random
 import zeros { Complex, Rectangle }
 import ./helpers { expect_located, square }
 
@@ -41,4 +43,44 @@ test "a pair that the floats can't follow fails the call" {
     region,
     2e-4,
   ) fails :bad_max_step
+}
+
+// Draws a center and a reach, for a square that's from 1 to about 10^9 floats wide.
+fn draw_place(edit rng: random.Rng) -> (Complex, F64) {
+  floats = F64(1e9).pow(rng.float())
+  if rng.below(4) == 0 { return (Complex(0.0, 0.0), floats * 5e-324) }
+  distance = F64(10).pow(600 * rng.float() - 300)
+  (Complex(0.0, tau * rng.float()).exp() * distance, floats * F64.epsilon() * distance)
+}
+
+// The function is 1 - 1 / w^n with poles, and w^n without, where w is the way from one point. The
+// poles are at the limit of the rule, and just one of their zeros is inside.
+test "a count is right or refused, however few floats the region spans" (seed: u64) {
+  var rng = random.new(seed)
+  for _ in 0..10 {
+    (center, reach) = draw_place(edit rng)
+    region = square_about(center, reach)
+    size = max(region.width(), region.height())
+    corner = Complex(region.left, region.bottom)
+    has_poles = rng.below(2) == 0
+    times = 1 + rng.below(if has_poles { 3 } else { 8 })
+    point = if has_poles {
+      Complex(0.1 + 0.3 * rng.float(), -0.5e-4)
+    } else {
+      (region.center() - corner) / size
+    }
+
+    max_step = if has_poles or rng.below(2) == 0 { none } else { some(F64.infinity()) }
+    count = zeros.count(z => {
+      way = (z - corner) / size - point
+      if has_poles { 1 - (Complex(0.0, 1e-4) / way).powi(times) } else { way.powi(times) }
+    }, region, max_step) catch _ {
+      // Only a zero that counts as on the boundary may be refused.
+      depth = size * if has_poles { 0.5e-4 } else { 0.5 }
+      expect depth <= 2e-13 * max(center.abs(), F64.smallest_normal())
+      continue
+    }
+
+    expect count == if has_poles { 1 } else { times }
+  }
 }
