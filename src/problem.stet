@@ -3,11 +3,12 @@
 import ./complex { Complex }
 
 pub type Problem =
-  // The rectangle is empty or inside out, or its width or height isn't finite.
+  // The rectangle is empty or inside out, its width or height isn't finite, or it's so small that
+  // there are too few floats along it to sample.
   | bad_region
   // The tolerance isn't a finite number more than 0.
   | bad_tolerance
-  // `max_step` isn't more than 0.
+  // `max_step` isn't more than 0, or is less than the floats in the region are apart.
   | bad_max_step
   // The function's value is infinite or NaN at this point of the boundary.
   | not_finite(Complex)
@@ -30,9 +31,9 @@ pub spec fn Problem.place(self) -> Complex? {
 pub Problem is Shown {
   fn text(self) -> Text {
     match self {
-      :bad_region => "the region needs left < right, bottom < top and a finite size"
+      :bad_region => "the region needs left < right, bottom < top and a size that floats can sample"
       :bad_tolerance => "the tolerance has to be finite and more than 0"
-      :bad_max_step => "max_step has to be more than 0"
+      :bad_max_step => "max_step has to be at least the spacing of the floats in the region"
       :not_finite(z) => "the function isn't finite at {z}, on the boundary"
       :zero_or_jump(z) => "the function vanishes or jumps near {z}, on the boundary"
       :poles(count) => "the function has at least {count.with_noun("pole", "poles")} in the region"

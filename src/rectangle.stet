@@ -46,6 +46,11 @@ internal fn Rectangle.longer_side(self) -> F64 { max(@width(), @height()) }
 
 internal fn Rectangle.shorter_side(self) -> F64 { min(@width(), @height()) }
 
+// The spacing of the floats where it's widest.
+internal fn Rectangle.float_spacing(self) -> F64 {
+  max(Complex(@left, @bottom).float_spacing(), Complex(@right, @top).float_spacing())
+}
+
 // Cuts across the longer side, this share of the way along it, and returns the left and right or
 // the lower and upper parts. Returns none if rounding would leave one of them empty.
 internal fn Rectangle.cut(self, share: F64) -> (Rectangle, Rectangle)? {

@@ -93,7 +93,7 @@ fn is_clear<E>(
   max_step: F64,
   min_step: F64,
 ) -> Bool fails E {
-  pace = Pace { max_step, min_step: max(min_step, F64.smallest_normal()) }
+  pace = Pace { max_step, min_step }
   var walk = Walk.start(f, from, (to - from).abs(), pace) catch Problem(_) { return false }
   walk.go_to(f, to) catch Problem(_) { return false }
   true

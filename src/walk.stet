@@ -25,7 +25,7 @@ const starting_growth = 8.0
 const usual_growth = 1.5
 
 // However flat the function looks, a line gets at least this many steps.
-const steps_per_line = 8.0
+pub const steps_per_line = 8.0
 
 // Where rounding makes a function jump by just under the limits, the steps shrink to the gaps
 // between the jumps, and the walk would crawl for billions of them. So the last steps of each
@@ -54,14 +54,17 @@ pub data Pace {
   pair_gap: F64 = F64.infinity(),
   // Steps are this many times shorter than usual.
   fineness: F64 = 1.0,
-  // The walk gives up where it would need a step shorter than this share of its distance from 0.
-  resolution: F64 = 2 * F64.epsilon(),
+  // The walk gives up where it would need a step shorter than this many spacings of the floats.
+  resolution: F64 = 2.0,
   // It also gives up where it would need a step shorter than this.
-  min_step: F64 = F64.smallest_normal(),
+  min_step: F64 = 0.0,
 }
 
+// Only the floats themselves can force a step that's longer than `max_step` or `pair_gap`.
 fn Pace.shortest_step(self, at: Complex) -> F64 {
-  max(@resolution * max(at.re.abs(), at.im.abs()), @min_step)
+  spacing = at.float_spacing()
+  usual = max(@resolution * spacing, @min_step)
+  max(min(usual, min(@max_step, @pair_gap)), spacing)
 }
 
 // Each step turns by less than a radian, and adding that to a float this large leaves it as it was.
@@ -129,7 +132,9 @@ pub fn Walk.go_to<E>(edit self, f: fn(Complex) -> Complex fails E, end: Complex)
     decreases (floats_between(@at, end), @next_length.ordered_bits())
 
     shortest = @pace.shortest_step(@at)
-    gap = max(@pace.pair_gap, shortest)
+
+    // A line's first step can only be judged by its length, so it mustn't have to be too short.
+    gap = if previous is none { max(@pace.pair_gap, shortest) } else { @pace.pair_gap }
     next = toward(@at, stop, max(min(@next_length, longest), shortest)) else fail :zero_or_jump(@at)
     logarithm = sample(f, next)
     step = Step { length: (next - @at).abs(), change: log_change(@logarithm, logarithm) }
@@ -148,7 +153,7 @@ pub fn Walk.go_to<E>(edit self, f: fn(Complex) -> Complex fails E, end: Complex)
 
     // The strain already limits the turn, but the prover can't see that through `hypot`.
     if not (strain <= 1 and step.change.im.abs() < 1) {
-      // Rounding adds at most a quarter to a step, so the next try should always be shorter.
+      // The next try is shorter, unless rounding has lengthened a step of a float or two.
       if not (@next_length < planned) { fail :zero_or_jump(@at) }
       prove @next_length.ordered_bits() < planned.ordered_bits()
       stop = next

@@ -4,11 +4,11 @@
 import ./complex { Complex }
 import ./problem { Problem }
 import ./rectangle { Rectangle }
-import ./walk { Pace, Turns, Walk }
+import ./walk { Pace, Turns, Walk, steps_per_line }
 
 // The whole region's boundary has to keep further from a zero than a later walk needs to, since
 // the boxes inside will go along it again.
-const region_resolution = 16 * F64.epsilon()
+const region_resolution = 16.0
 
 // Unless the caller limits the step, a pole outside doesn't hide a zero that's at least this share
 // of the region's longer side away from it.
@@ -67,6 +67,14 @@ pub fn inner_pace(region_pace: Pace, box: Rectangle) -> Pace {
   Pace { ..region_pace, pair_gap: max(region_pace.pair_gap, box.shorter_side()) }
 }
 
+// Whether it's proper, and spans enough floats for a walk to take its steps and measure a pair's
+// gap.
+fn can_be_walked(region: Rectangle) -> Bool {
+  region.is_proper()
+    and region.longer_side() >= steps_per_line * region_resolution * region.float_spacing()
+    and region.longer_side() * pair_gap_share > 0
+}
+
 // Surveys the caller's region. No larger box vouches for this count, so it's taken more and more
 // finely until it comes out the same twice running.
 pub fn survey_region<E>(
@@ -82,13 +90,13 @@ pub fn survey_region<E>(
   claim if fails Problem(problem) and problem.place() is some(z) { region.has_on_boundary(z) }
 
   // Good arguments are never called bad.
-  claim (fails :bad_region) == not region.is_proper()
+  claim (fails :bad_region) == not can_be_walked(region)
   claim (fails :bad_max_step)
-    == (region.is_proper() and max_step is some(limit) and not (limit > 0))
+    == (can_be_walked(region) and max_step is some(limit) and not (limit >= region.float_spacing()))
 
-  if not region.is_proper() { fail :bad_region }
+  if not can_be_walked(region) { fail :bad_region }
   pace = region_pace(region, max_step)
-  if not (pace.max_step > 0) { fail :bad_max_step }
+  if not (pace.max_step >= region.float_spacing()) { fail :bad_max_step }
 
   var previous_count: Int? = none
   for fineness in [1.0, 2.3, 5.3, 12.1] {

@@ -74,10 +74,13 @@ test "a count is right or refused, however few floats the region spans" (seed: u
     count = zeros.count(z => {
       way = (z - corner) / size - point
       if has_poles { 1 - (Complex(0.0, 1e-4) / way).powi(times) } else { way.powi(times) }
-    }, region, max_step) catch _ {
-      // Only a zero that counts as on the boundary may be refused.
+    }, region, max_step) catch problem {
+      if size < 3e-320 and problem is :bad_region { continue }
+
+      // Otherwise only a zero that counts as on the boundary may be refused. A repeated zero or
+      // pole needs steps that are shorter in proportion.
       depth = size * if has_poles { 0.5e-4 } else { 0.5 }
-      expect depth <= 2e-13 * max(center.abs(), F64.smallest_normal())
+      expect depth <= 2e-13 * F64(times) * max(center.abs(), F64.smallest_normal())
       continue
     }
 
