@@ -15,6 +15,18 @@ test "very large and very small numbers can be divided" {
   expect is_near(Complex(11.0, -2.0) * scale / (Complex(1.0, -2.0) * scale), Complex(3.0, 4.0))
 }
 
+test "a quotient doesn't overflow on the way to a finite answer" {
+  huge = Complex(1e308, 1e308)
+  expect is_near(1e300 / huge, Complex(5e-9, -5e-9))
+  expect huge / huge == Complex(1.0, 0.0)
+  expect huge / Complex(2.0, 2.0) == Complex(5e307, 0.0)
+}
+
+test "the smallest and the largest numbers have square roots" {
+  expect is_near(Complex(5e-324, 0.0).sqrt(), Complex(F64(5e-324).sqrt(), 0.0))
+  expect is_near(Complex(1.2e308, 1.6e308).sqrt(), Complex(2.0, 1.0) * F64(4e307).sqrt())
+}
+
 test "the square root is the principal one" {
   expect Complex(3.0, 4.0).sqrt() == Complex(2.0, 1.0)
   expect Complex(-3.0, -4.0).sqrt() == Complex(1.0, -2.0)
