@@ -57,3 +57,23 @@ test "whole powers" {
 }
 
 expect "{Complex(1.5, -2.0)}" == "1.5 - 2i"
+
+fn scaled(z: Complex, exponent: Int) -> Complex {
+  Complex(z.re.ldexp(exponent), z.im.ldexp(exponent))
+}
+
+// With these parts, a number can be scaled exactly by any power of two from -1074 to 1017.
+type Part = Int where -127 <= it <= 127
+
+test "quotients and square roots are as good at every scale" (a: Part, b: Part, c: Part, d: Part) {
+  z = Complex(F64(a), F64(b))
+  divisor = Complex(F64(c), F64(d))
+  for exponent in [-1074, -1050, -1024, -500, 500, 1016] {
+    expect is_near(scaled(z, exponent).sqrt(), scaled(z.sqrt(), exponent / 2))
+  }
+
+  if divisor.is_zero() { return }
+  for (above, below) in [(1017, 1017), (1017, 100), (100, 1017), (-1074, -1074), (-100, -1074)] {
+    expect is_near(scaled(z, above) / scaled(divisor, below), scaled(z / divisor, above - below))
+  }
+}
