@@ -19,21 +19,35 @@ pub fn Complex.times(self, other: Complex) -> Complex {
 
 // Smith's method, which never squares the divisor, so that very large and small ones work.
 pub fn Complex.over(self, other: Complex) -> Complex {
-  if other.re.abs() >= other.im.abs() {
-    ratio = other.im / other.re
-    Complex(@re + @im * ratio, @im - @re * ratio) / (other.re + other.im * ratio)
+  scale = safe_scale(max(@larger_part(), other.larger_part()))
+  (a, b) = (self * scale, other * scale)
+  if b.re.abs() >= b.im.abs() {
+    ratio = b.im / b.re
+    Complex(a.re + a.im * ratio, a.im - a.re * ratio) / (b.re + b.im * ratio)
   } else {
-    ratio = other.re / other.im
-    Complex(@re * ratio + @im, @im * ratio - @re) / (other.re * ratio + other.im)
+    ratio = b.re / b.im
+    Complex(a.re * ratio + a.im, a.im * ratio - a.re) / (b.re * ratio + b.im)
   }
 }
+
+// A power of four that takes numbers of this size away from the ends of the floats, where a sum
+// would overflow or a product would lose digits.
+fn safe_scale(size: F64) -> F64 {
+  if size < 1 { large_power_of_four } else if size > F64.max_value() / 4 { 0.25 } else { 1.0 }
+}
+
+const large_power_of_four = F64(4).powi(53)
+
+fn Complex.larger_part(self) -> F64 { max(@re.abs(), @im.abs()) }
 
 pub fn Complex.conj(self) -> Complex { Complex(@re, -@im) }
 
 // The principal square root, which is cut along the negative real axis.
 pub fn Complex.sqrt(self) -> Complex {
   if @is_zero() { return Complex(0.0, @im) }
-  larger = (@re.abs() / 2 + @abs() / 2).sqrt()
+  scale = safe_scale(@larger_part())
+  scaled = self * scale
+  larger = (scaled.re.abs() / 2 + scaled.abs() / 2).sqrt() / scale.sqrt()
   smaller = @im.abs() / (2 * larger)
   if @re >= 0 {
     Complex(larger, smaller.copysign(@im))
@@ -50,7 +64,7 @@ pub fn Complex.abs(self) -> F64 { @re.hypot(@im) }
 
 // How far apart the floats are here, or up to twice that.
 internal fn Complex.float_spacing(self) -> F64 {
-  F64.epsilon() * max(max(@re.abs(), @im.abs()), F64.smallest_normal())
+  F64.epsilon() * max(@larger_part(), F64.smallest_normal())
 }
 
 // The angle from the positive real axis, from -pi to pi.
