@@ -71,6 +71,11 @@ fn Pace.shortest_step(self, at: Complex) -> F64 {
 // So no walk's angle is larger, however long it is.
 const angle_bound = 1 << 56
 
+proof fn stays_in_bound(angle: F64, turn: F64) {
+  require angle.abs() <= angle_bound, turn.abs() < 1
+  claim (angle + turn).abs() <= angle_bound
+}
+
 // How many times a walk's value has circled the origin, counterclockwise.
 pub type Turns = Int where -angle_bound <= it <= angle_bound
 
@@ -136,6 +141,7 @@ pub fn Walk.go_to<E>(edit self, f: fn(Complex) -> Complex fails E, end: Complex)
     // A line's first step can only be judged by its length, so it mustn't have to be too short.
     gap = if previous is none { max(@pace.pair_gap, shortest) } else { @pace.pair_gap }
     next = toward(@at, stop, max(min(@next_length, longest), shortest)) else fail :zero_or_jump(@at)
+    proof comes_nearer(@at, next, end)
     logarithm = sample(f, next)
     step = Step { length: (next - @at).abs(), change: log_change(@logarithm, logarithm) }
 
@@ -160,6 +166,7 @@ pub fn Walk.go_to<E>(edit self, f: fn(Complex) -> Complex fails E, end: Complex)
       continue
     }
 
+    proof stays_in_bound(@angle, step.change.im)
     @angle += step.change.im
     @moment += (@at - @origin + (next - @at) / 2) / @size * step.change
     @steps += 1
@@ -174,6 +181,11 @@ pub fn Walk.go_to<E>(edit self, f: fn(Complex) -> Complex fails E, end: Complex)
 // How many floats there are to pass, across and up or down.
 spec fn floats_between(a: Complex, b: Complex) -> Int {
   (rank(a.re) - rank(b.re)).abs() + (rank(a.im) - rank(b.im)).abs()
+}
+
+proof fn comes_nearer(at: Complex, next: Complex, end: Complex) {
+  require next != at, Rectangle.between(at, end).contains(next)
+  claim floats_between(next, end) < floats_between(at, end)
 }
 
 // The whole turns of a walk that has come back to its start.
