@@ -85,6 +85,12 @@ test "a tolerance finer than the floats leaves the zero unresolved" {
   expect found.unresolved is [left] and left.box.width() < 1e-13
 }
 
+test "a zero that's repeated until the function underflows is left in a small unresolved box" {
+  found = zeros.find(z => (z - 0.3).powi(40), square(1.0), 1e-9)
+  expect_accounted_for(found, List.filled(40, Complex(0.3, 0.0)), 1e-9)
+  expect found.unresolved is [left] and left.box.width() < 1e-7
+}
+
 test "a pole that comes to light is reported" {
   found = zeros.find(z => (z - 0.5) * (z - 0.6) * (z - 0.7) / (z + 0.5), square(1.0), 1e-9)
   expect found.zeros == []
@@ -115,6 +121,23 @@ test "the function's own failure ends the search" {
     square(1.0),
     1e-9,
   ) fails Stop {}
+}
+
+// The inner call fails with one of the package's own problems, which a split mustn't take for a
+// line that needs moving.
+test "the function may call the package itself, and its failure still ends the search" {
+  found = zeros.find(
+    k => zeros.find(z => z - k, square(2.0), 1e-12, 1.0).zeros[0].at - 0.5,
+    square(1.0),
+    1e-9,
+    1.0,
+  )
+  expect_located(found, [Complex(0.5, 0.0)], 1e-9)
+
+  expect zeros.find(z => {
+    if z.abs() < 0.5 { _ = zeros.count(w => w - 1, square(1.0)) }
+    z * z - 0.64
+  }, square(1.0), 1e-9) fails :zero_or_jump(_)
 }
 
 // On so coarse a grid, roots often repeat, and often lie on a dividing line.

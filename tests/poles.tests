@@ -247,6 +247,31 @@ test "a step limit of the distance between them reveals a closer pair" {
   expect_located(zeros.find(z => (z - root) / (z - pole), strip, 1e-9, 1e-5), [root], 1e-9)
 }
 
+// The poles are on a small circle just below the region, with their zeros `gap` further out. That
+// cancels as much of their trace as can be.
+fn expect_crowd_counted(edit rng: random.Rng, pole_count: Int, gap: F64, max_step: F64?) {
+  center = Complex(rng.float(), -gap * (0.15 + 0.5 * rng.float()))
+  angle = tau * rng.float()
+  spokes = List.filled_by(pole_count, n => polar(gap, angle + tau * F64(n) / F64(pole_count)))
+  roots = spokes.map(spoke => center + spoke * 1.1)
+  poles = spokes.map(spoke => center + spoke * 0.1)
+  region = Rectangle { left: 0.0, right: 1.0, bottom: 0.0, top: 0.1 + 0.9 * rng.float() }
+  expect zeros.count(z => product(roots, z) / product(poles, z), region, max_step)
+    == roots.count(root => region.contains(root))
+}
+
+test "a crowd of poles doesn't hide zeros that are further from it" (seed: u64) {
+  var rng = random.new(seed)
+  for (pole_count, gap) in [(4, 1 / 2000.0), (6, 1 / 500.0), (12, 1 / 100.0)] {
+    expect_crowd_counted(edit rng, pole_count, gap, none)
+  }
+}
+
+test "a step limit of the distance to its zeros reveals a crowd" {
+  var rng = random.new(1)
+  for pole_count in [4, 6, 12] { expect_crowd_counted(edit rng, pole_count, 1e-4, 1e-4) }
+}
+
 test "a zero beside a pole is found with a loose tolerance" {
   tolerance = each(1e-4, 0.01, 0.5)
   root = Complex(0.3, 0.9999)
