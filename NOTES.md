@@ -1,7 +1,14 @@
 # Notes
 
 ## Open questions about the spec
-- **Does rule 8 have to hold for four or more poles crowded together?** It's taken to cover up to three. The zeros round a crowd can cancel its trace, so that it shows only from very close by. Covering any number would need samples all round the boundary about as close as the limit itself, which is more than rule 10 allows. README.md names this gap.
+- **Does rule 8 have to hold for four or more poles crowded together?** It's taken to cover up to three. The zeros round a crowd can cancel its trace, and four simple poles at the limit then give a wrong count up to 95% of the time, with no warning. README.md names this gap. Covering any number would need samples all round the boundary about as close as the limit itself, which is more than rule 10 allows. But `fading_power` in src/walk.stet can buy a few more:
+
+  | Poles covered | 3, as built | 4 | 5 | 6 |
+  |-|-|-|-|-|
+  | Calls to count z - 0.3 | 2,600 | 4,400 | 6,400 | 8,600 |
+  | Calls to count z^20 - 0.5 | 5,400 | 8,100 | 10,900 | 13,700 |
+
+- **Does rule 14 have to hold for a zero that rounding blurs across the boundary?** It's taken to hold as far as samples of the boundary can show. Along one side, a rounding error can be so steady that it looks like part of the function. So a multiplied-out (z + 0.5)^3 is given a count of 1, not 0, in a region that begins 1e-8 to the right of its zero. That's rare, and such a call nearly always fails. Catching it would take more calls, just inside each side.
 
 ## Rules that must always hold
 1. No zero that was counted goes missing: the multiplicities and the counts of the unresolved boxes add up exactly to the count for the whole region.
@@ -21,7 +28,8 @@
 
 ## Other rules
 - Zeros are listed by real part, and then by imaginary part. Rounding decides the order of a conjugate pair. Unresolved boxes are in no set order.
-- A zero or a pole counts as on the boundary if it's within about 1e-13 of it, relative to its distance from the origin, or if rounding swamps the function there.
+- A zero or a pole counts as on the boundary if it's within about 1e-13 of it, relative to its distance from the origin, or if rounding makes the function jump there. A repeated one may be that much times its multiplicity away.
+- A region is a `bad_region` if its longer side is under about 3e-14 of its distance from the origin, or under about 3e-320. A `max_step` is bad if it's finer than the floats in the region.
 - The whole region is counted more and more finely until two counts in a row agree. If four don't settle it, the call fails with `unsteady_count`.
 - A negative count for the whole region fails with `poles`. A negative count for a part leaves its parent unresolved, with the reason `pole_inside`.
 - A box is cut across its longer side. The line is tried in seven places, the middle first, before the box is left unresolved.

@@ -28,23 +28,26 @@ Both calls fail with a `Problem` if an argument is bad or the region can't be co
 ## Getting good answers
 - **Keep poles and branch cuts out of the region.** Each pole hides a zero from the count, and can't always be noticed.
 - **The function is only sampled,** more closely where it changes quickly, so a feature that leaves no trace a little way off can be missed. The usual one is a zero just inside the boundary with a pole just outside, which the next section covers.
-- **Rounding blurs repeated zeros.** Where `f` cancels, as `1 - cos z` does, a zero of multiplicity m can only be located to about 16/m digits. With a finer tolerance it comes back as a small unresolved box. So does any zero if the tolerance is below about 1e-14 of its distance from the origin.
+- **Rounding blurs repeated zeros.** Where `f` cancels, as `1 - cos z` does, a zero of multiplicity m can only be located to about 16/m digits. With a finer tolerance it comes back as a small unresolved box. So does one that's repeated until `f` underflows, and any zero if the tolerance is below about 1e-14 of its distance from the origin.
+- **Keep the boundary out of that blur.** The call nearly always fails there, but a steady rounding error can move a zero across the boundary unnoticed, or just out of its unresolved box.
 
 ## Poles just outside
 With no `max_step`, **a simple zero inside, with a simple pole outside, is counted and located if the two are at least 1/10,000 of the region's longer side apart.** That holds on every side and at every scale. So on 0 to 10 by -10i to 10i, a lightly damped mode's pole can't hide an unstable zero that's 0.002 or more from it. As always, the call fails if either is on the boundary.
 
 The rule doesn't cover these, which can give a wrong count with no warning:
-- A closer pair.
-- Four or more poles crowded together, or one pole repeated that often. Their zeros can cancel nearly all trace of them. Up to three are tested at the limit.
+- A closer pair. In a very thin region, that includes a zero beyond one side with a pole beyond the other.
+- Four or more poles crowded together, or one pole repeated that often. Their zeros can cancel nearly all trace of them. Up to three are tested at the limit, four at 1/2,000 of the longer side from their zeros, six at 1/500 and twelve at 1/100.
 - Other narrow features, such as a short branch cut just outside.
 - A pole inside the region.
 
-**For a closer pair, pass a `max_step` no larger than the distance between the two,** as in `zeros.count(f, region, max_step: 1e-5)`. Do the same for a crowd of poles, or another narrow feature, with its width. Counting then takes about 3.3 calls for each `max_step` of the perimeter. It's cheaper to clear the denominator if you can, or to use a smaller region.
+**For a closer pair, pass a `max_step` no larger than the distance between the two,** as in `zeros.count(f, region, max_step: 1e-5)`. For a crowd of poles, pass the distance from them to their nearest zero, and for another narrow feature, its width. Counting then takes about 3.3 calls for each `max_step` of the perimeter. It's cheaper to clear the denominator if you can, or to use a smaller region.
 
 Any `max_step` takes the place of the rule, so a large one sees less than none does. If `f` has no poles nearby, `max_step: F64.infinity()` gives the cheapest count: about 130 calls for z - 0.3 on the square from -1 - i to 1 + i, in place of about 2,500.
 
 ## What's proved
-These hold for any function, and for calls that fail too:
+The proofs are for any function that doesn't itself call `find` or `count`, or fail with a `Problem`. One that does is only tested.
+
+These hold for calls that fail too:
 - `f` is never called outside the region.
 - Both calls end, if each call of `f` does. That puts no useful limit on how long they take.
 - Neither call panics, unless `f` does. Running out of memory isn't covered.
@@ -53,7 +56,7 @@ These hold for any function, and for calls that fail too:
 
 The first three rest on checks that run at each step along a line, since the prover can't follow that arithmetic: the step moves and stays on the line, the value turns by less than a radian, and a refused step is tried again shorter. Otherwise the function counts as one that can't be followed there.
 
-These hold for any function, whenever `find` returns:
+These hold whenever `find` returns:
 - The multiplicities and the counts of the unresolved boxes add up exactly to the count for the whole region, and each is at least 1.
 - Every reported box was itself counted, and its multiplicity or count is what that gave.
 - Every reported zero and box is in the region, and no point is inside two boxes, though they may share an edge.
@@ -72,6 +75,8 @@ These are only tested too:
 - That a zero or a pole on the boundary fails the call, and that the point it gives is near that one.
 - That a bad region or `max_step` fails the call, and so does a failure of `f`.
 - The rule for poles just outside, and what it costs.
+- That rounding errors don't slow a search to a crawl.
+- The arithmetic of `Complex`.
 - That samples keep to `max_step`, and that the two calls' counts agree.
 
 `stet add` proves the claims again, to see that the loops end. That can take a minute, and it then has no panic, guard or loop to warn of. slow/adding.sh tests that.
