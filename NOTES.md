@@ -8,7 +8,7 @@
   | Calls to count z - 0.3 | 2,600 | 4,400 | 6,400 | 8,600 |
   | Calls to count z^20 - 0.5 | 5,400 | 8,100 | 10,900 | 13,700 |
 
-- **Does rule 14 have to hold for a zero that rounding blurs across the boundary?** It's taken to hold as far as samples of the boundary can show. Along one side, a rounding error can be so steady that it looks like part of the function. So a multiplied-out (z + 0.5)^3 is given a count of 1, not 0, in a region that begins 1e-8 to the right of its zero. That's rare, and such a call nearly always fails. Catching it would take more calls, just inside each side.
+- **Does rule 14 have to hold for a zero that rounding blurs across the boundary?** It's taken to hold as far as samples of the boundary can show. Along one side, a rounding error can be so steady that it looks like part of the function. So a multiplied-out (z + 0.5)^3 is given a count of 1, not 0, in one region that begins 1e-8 to the right of its zero. That's rare, and such a call nearly always fails. Catching it would take more calls, just inside each side.
 
 ## Rules that must always hold
 1. No zero that was counted goes missing: the multiplicities and the counts of the unresolved boxes add up exactly to the count for the whole region.

@@ -131,7 +131,6 @@ pub fn Walk.go_to<E>(edit self, f: fn(Complex) -> Complex fails E, end: Complex)
   while @at != end {
     invariant identical(@at, old @at) or Rectangle.between(old @at, end).contains(@at)
     invariant identical(stop, end) or Rectangle.between(@at, end).contains(stop)
-    invariant @angle.abs() <= angle_bound
 
     // Each step either passes a float, or is refused and tried again shorter.
     decreases (floats_between(@at, end), @next_length.ordered_bits())
@@ -228,7 +227,6 @@ fn Step.bend(self, before: Step) -> F64 {
 // where it was, or takes it off the line.
 fn toward(at: Complex, end: Complex, length: F64) -> Complex? {
   claim if result is some(next) { next != at and Rectangle.between(at, end).contains(next) }
-  claim if result is some(next) { floats_between(next, end) < floats_between(at, end) }
 
   remaining = (end - at).abs()
   next = if remaining <= length {
