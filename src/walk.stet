@@ -91,7 +91,7 @@ pub type Walk {
   // How many of those were in the current `strict_period`.
   period_steps: PeriodStep = 0,
   // How far the function's value has turned about the origin, in radians.
-  angle: F64 = 0.0,
+  pub readonly angle: F64 = 0.0,
   // The integral of z d(ln f). So that it can't overflow, z is taken from `origin` in units of
   // `size`.
   moment: Complex = Complex(0.0, 0.0),
@@ -192,7 +192,12 @@ pub fn Walk.turns(self) -> Turns {
   // Nothing is ever clamped.
   claim F64(result) == (@angle / tau).round()
 
-  (@angle / tau).round().to_int_clamped(-angle_bound, angle_bound)
+  whole_turns(@angle)
+}
+
+// The number of turns that's nearest to an angle.
+pub fn whole_turns(angle: F64) -> Turns {
+  (angle / tau).round().to_int_clamped(-angle_bound, angle_bound)
 }
 
 // Estimates the mean of the zeros inside a walk that has come back to its start.

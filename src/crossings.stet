@@ -1,0 +1,163 @@
+// Finds where zeros cross a region's boundary, as a parameter goes from one value to another.
+//
+// Follow the function along a piece of the boundary at the later value, back through the parameter,
+// along the piece again at the earlier value, and on through the parameter to the start. Its value
+// circles the origin once for each zero that enters through that piece, and once backward for each
+// that leaves. So the boundary can be divided much as a box is.
+
+import ./complex { Complex }
+import ./problem { Problem }
+import ./rectangle { Rectangle }
+import ./walk { Pace, Turns, Walk, log_change, whole_turns }
+import ./winding { region_pace }
+
+// The values of a real parameter from `from` up to `to`.
+pub data Interval { from: F64, to: F64 }
+
+// Zeros cross the boundary near `at`, as the parameter rises. `change` is how many, and is negative
+// if they leave.
+pub data Crossing { at: Complex, change: Int }
+
+// Where to try dividing the boundary. The middle of a side is left out, since zeros often cross
+// there.
+const cut_shares = [0.437, 0.581, 0.349, 0.683, 0.227, 0.797]
+
+// Near a crossing, the ratio of the function's later value to its earlier one makes a whole turn. A
+// piece is calm if the logarithm of that ratio changes by less than this along it.
+const calm_limit = 1.0
+
+// A piece of the boundary, which runs counterclockwise. It may turn a corner at `middle`.
+data Piece { from: Complex, middle: Complex, to: Complex }
+
+// `change` is the zeros that enter through the piece, less those that leave. If that's 0 and the
+// piece isn't calm, they may have canceled.
+data Tally { piece: Piece, change: Turns, is_calm: Bool }
+
+// Returns crossings that add up to `change`, which is the region's count at the end of the gap less
+// that at its start. Returns none if they can't all be placed to within the tolerance.
+pub fn locate_crossings<E>(
+  f: fn(Complex, F64) -> Complex fails E,
+  region: Rectangle,
+  gap: Interval,
+  change: Int,
+  tolerance: F64,
+  pace: Pace,
+) -> List<Crossing>? fails E {
+  var crossings = List<Crossing>()
+  var pending = try divide(f, share => ring(region, tolerance, share), gap, change, pace)
+  while pending.pop() is some(next) {
+    if next.change == 0 and next.is_calm { continue }
+
+    if next.piece.is_within(tolerance) {
+      if next.change != 0 {
+        crossings.push(Crossing { at: next.piece.middle, change: next.change })
+      }
+
+      continue
+    }
+
+    pending.append(try divide(f, share => next.piece.cut(share), gap, next.change, pace))
+  }
+
+  crossings.sort_by(crossing => (crossing.at.re, crossing.at.im))
+  crossings
+}
+
+// Tallies the pieces that `cut` proposes. The cut is moved if it's too near a crossing, or if the
+// pieces don't add up to `change`.
+fn divide<E>(
+  f: fn(Complex, F64) -> Complex fails E,
+  cut: pure fn(F64) -> List<Piece>?,
+  gap: Interval,
+  change: Int,
+  pace: Pace,
+) -> List<Tally>? fails E {
+  for share in cut_shares {
+    pieces = cut(share) else continue
+    tallies = pieces.map(piece => tally(f, piece, gap, pace)) catch Problem(_) { continue }
+    if tallies.sum(each => each.change) == change { return tallies }
+  }
+
+  none
+}
+
+// The whole boundary, as a tiny piece round each corner and a straight one along each side. That
+// way no cut is at a corner, where it would split a crossing or run into it.
+fn ring(region: Rectangle, tolerance: F64, share: F64) -> List<Piece>? {
+  across = share * min(tolerance, region.width() / 2)
+  up = share * min(tolerance, region.height() / 2)
+  [a, b, c, d] = region.corners()
+  bends = [
+    Piece { from: Complex(a.re, a.im + up), middle: a, to: Complex(a.re + across, a.im) },
+    Piece { from: Complex(b.re - across, b.im), middle: b, to: Complex(b.re, b.im + up) },
+    Piece { from: Complex(c.re, c.im - up), middle: c, to: Complex(c.re - across, c.im) },
+    Piece { from: Complex(d.re + across, d.im), middle: d, to: Complex(d.re, d.im - up) },
+  ]
+
+  var pieces = List<Piece>()
+  for i, bend in bends {
+    pieces.extend([bend, Piece.straight(bend.to, bends[(i + 1) % 4].from)])
+  }
+
+  pieces
+}
+
+fn Piece.straight(from: Complex, to: Complex) -> Piece {
+  Piece { from, middle: Rectangle.between(from, to).center(), to }
+}
+
+// Cuts a straight piece in two. Opposite sides are cut at the same places, though they run opposite
+// ways, so that crossings which face each other are listed in their true order.
+fn Piece.cut(self, share: F64) -> List<Piece>? {
+  if @from.re != @to.re and @from.im != @to.im { return none }
+  (low, _) = try Rectangle.between(@from, @to).cut(share)
+  at = Complex(low.right, low.top)
+  [Piece.straight(@from, at), Piece.straight(at, @to)]
+}
+
+// Whether all of it is within `distance` of its middle.
+fn Piece.is_within(self, distance: F64) -> Bool {
+  (@from - @middle).abs() <= distance and (@to - @middle).abs() <= distance
+}
+
+fn tally<E>(
+  f: fn(Complex, F64) -> Complex fails E,
+  piece: Piece,
+  gap: Interval,
+  pace: Pace,
+) -> Tally fails Problem | E {
+  drift = angle_across(f, piece.to, gap) - angle_across(f, piece.from, gap)
+  later = angle_along(z => f(z, gap.to), piece, pace)
+
+  start_ratio = log_change(f(piece.from, gap.from).ln(), f(piece.from, gap.to).ln())
+  var is_calm = true
+  earlier = angle_along(z => {
+    value = f(z, gap.from)
+    ratio = log_change(value.ln(), f(z, gap.to).ln())
+    if log_change(start_ratio, ratio).abs() >= calm_limit { is_calm = false }
+    value
+  }, piece, pace)
+
+  Tally { piece, change: whole_turns(later - earlier - drift), is_calm }
+}
+
+// How far the function's value turns along a piece of the boundary.
+fn angle_along<E>(f: fn(Complex) -> Complex fails E, piece: Piece, pace: Pace) -> F64
+    fails Problem | E {
+  var walk = Walk.start(f, piece.from, (piece.to - piece.from).abs(), pace)
+  walk.go_to(f, piece.middle)
+  walk.go_to(f, piece.to)
+  walk.angle
+}
+
+// How far the function's value at z turns as the parameter goes across the gap. This walk looks out
+// for pairs too, since a zero and a pole may pass on either side of z.
+fn angle_across<E>(f: fn(Complex, F64) -> Complex fails E, z: Complex, gap: Interval) -> F64
+    fails Problem | E {
+  from = Complex(gap.from, 0.0)
+  to = Complex(gap.to, 0.0)
+  pace = region_pace(Rectangle.between(from, to), none)
+  var walk = Walk.start(p => f(z, p.re), from, gap.to - gap.from, pace)
+  walk.go_to(p => f(z, p.re), to)
+  walk.angle
+}
