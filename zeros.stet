@@ -1,4 +1,5 @@
-// Counts and locates the zeros of an analytic function in a rectangle of the complex plane.
+// Counts and locates the zeros of an analytic function in a rectangle of the complex plane, and
+// shows where they enter and leave it as a parameter changes.
 
 pub module
 
@@ -7,11 +8,14 @@ must only panic explicitly
 must terminate
 
 import ./src/complex
+import ./src/crossings
 import ./src/findings
 import ./src/problem
 import ./src/rectangle
 import ./src/search
+import ./src/spans
 import ./src/split
+import ./src/sweep as sweeping
 import ./src/winding
 
 pub type Complex = complex.Complex
@@ -21,6 +25,11 @@ pub type Findings = findings.Findings
 pub type Zero = findings.Zero
 pub type Unresolved = findings.Unresolved
 pub type Reason = split.Reason
+pub type Interval = crossings.Interval
+pub type Span = spans.Span
+pub type SpanKind = spans.SpanKind
+pub type Crossing = crossings.Crossing
+pub type GapReason = spans.GapReason
 
 // Returns how many zeros `f` has in the region, with each counted as often as it's repeated. `f`
 // has to be analytic in the region and on its boundary. If it fails, so does this call.
@@ -68,4 +77,25 @@ pub fn find<E>(
   if not (tolerance > 0 and tolerance.is_finite()) { fail :bad_tolerance }
   whole = winding.survey_region(f, region, max_step)
   search.search(f, whole, tolerance, winding.region_pace(region, max_step))
+}
+
+// Shows how the region's count changes as `f`'s real parameter goes through a range. Returns
+// stretches and gaps, which alternate and cover the range in rising order. `f` has to be continuous
+// in the parameter, and at each value has to be as `count` needs. If it fails, so does this call,
+// but a value at which the region can't be counted just gives an unresolved gap.
+//
+// A count is seen if it holds for 1/500 of the range, or for `max_parameter_step` if that's given.
+// Crossings that cancel within less may be missed. `max_step` is `count`'s, at every value.
+pub fn sweep<E>(
+  f: fn(Complex, F64) -> Complex fails E,
+  region: Rectangle,
+  range: Interval,
+  parameter_tolerance: F64,
+  place_tolerance: F64,
+  max_step: F64? = none,
+  max_parameter_step: F64? = none,
+) -> List<Span> fails Problem | E {
+  sweeping.sweep(
+    f, region, range, parameter_tolerance, place_tolerance, max_step, max_parameter_step,
+  )
 }

@@ -75,6 +75,12 @@ fn can_be_walked(region: Rectangle) -> Bool {
     and region.longer_side() * pair_gap_share > 0
 }
 
+// Refuses a region or a step limit that no function could be counted with.
+pub fn check_region(region: Rectangle, max_step: F64?) fails Problem {
+  if not can_be_walked(region) { fail :bad_region }
+  if max_step is some(limit) and not (limit >= region.float_spacing()) { fail :bad_max_step }
+}
+
 // Surveys the caller's region. No larger box vouches for this count, so it's taken more and more
 // finely until it comes out the same twice running.
 pub fn survey_region<E>(
@@ -94,10 +100,8 @@ pub fn survey_region<E>(
   claim (fails :bad_max_step)
     == (can_be_walked(region) and max_step is some(limit) and not (limit >= region.float_spacing()))
 
-  if not can_be_walked(region) { fail :bad_region }
+  check_region(region, max_step)
   pace = region_pace(region, max_step)
-  if not (pace.max_step >= region.float_spacing()) { fail :bad_max_step }
-
   var previous_count: Int? = none
   for fineness in [1.0, 2.3, 5.3, 12.1] {
     pair_gap = pace.pair_gap * if previous_count is none { first_gap_factor } else { 1.0 }

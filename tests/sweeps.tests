@@ -1,0 +1,81 @@
+// Helpers for the tests of sweeps.
+
+import zeros { Complex, Crossing, Interval, Rectangle, Span }
+
+pub data Setup {
+  region: Rectangle,
+  range: Interval,
+  parameter_tolerance: F64 = 1e-8,
+  place_tolerance: F64 = 1e-6,
+  max_step: F64? = none,
+  max_parameter_step: F64? = none,
+  // The owner's limit, for a sweep with the settings above.
+  max_calls: Int = 4_000_000,
+}
+
+// Sweeps, and expects the rules that hold for every sweep.
+pub fn Setup.sweep(self, f: fn(Complex, F64) -> Complex) -> List<Span> {
+  var calls = 0, strays = 0
+  spans = zeros.sweep(
+    (z, p) => {
+      calls += 1
+      if not (@region.contains(z) and @range.from <= p <= @range.to) { strays += 1 }
+      f(z, p)
+    },
+    @region,
+    @range,
+    @parameter_tolerance,
+    @place_tolerance,
+    @max_step,
+    @max_parameter_step,
+  )
+
+  expect strays == 0 and calls <= @max_calls
+  expect spans[0].from == @range.from and spans[spans.size - 1].to == @range.to
+  for i, span in spans {
+    expect span.from < span.to
+    if i > 0 {
+      expect span.from == spans[i - 1].to
+      expect (span.kind is :stretch(_)) != (spans[i - 1].kind is :stretch(_))
+    }
+
+    match span.kind {
+      :stretch(count) => for p in [span.from, span.to] {
+        expect zeros.count(z => f(z, p), @region, @max_step) == count
+      }
+      :resolved(crossings) => {
+        expect span.to - span.from <= @parameter_tolerance and crossings.size > 0
+        expect spans[i - 1].kind is :stretch(before)
+          and spans[i + 1].kind == :stretch(before + crossings.sum(each => each.change))
+        expect crossings.map(each => (each.at.re, each.at.im)).is_sorted()
+        expect crossings.all(each => each.change != 0 and is_on_boundary(@region, each.at))
+      }
+      :unresolved(_) => {}
+    }
+  }
+
+  spans
+}
+
+fn is_on_boundary(region: Rectangle, z: Complex) -> Bool {
+  region.contains(z)
+    and (z.re == region.left or z.re == region.right or z.im == region.bottom or z.im == region.top)
+}
+
+// The count of each stretch.
+pub fn counts(spans: [Span]) -> List<Int> {
+  spans.filter_map(span => if span.kind is :stretch(count) { count } else { none })
+}
+
+pub fn crossing(re: F64, im: F64, change: Int) -> Crossing {
+  Crossing { at: Complex(re, im), change }
+}
+
+// Expects a resolved gap that holds `value`, to ten decimals, and has just these crossings in this
+// order.
+pub fn expect_gap(span: Span, value: F64, expected: [Crossing], tolerance: F64 = 1e-6) {
+  expect span.from - 5e-11 <= value <= span.to + 5e-11
+  crossings = if span.kind is :resolved(listed) { listed } else { panic("it's {span}") }
+  expect crossings.map(each => each.change) == expected.map(each => each.change)
+  for i, each in crossings { expect (each.at - expected[i].at).abs() <= tolerance }
+}
