@@ -9,7 +9,7 @@ import ./complex { Complex }
 import ./problem { Problem }
 import ./rectangle { Rectangle }
 import ./walk { Pace, Turns, Walk, log_change, whole_turns }
-import ./winding { region_pace }
+import ./winding { pair_gap_share }
 
 // The values of a real parameter from `from` up to `to`.
 pub data Interval { from: F64, to: F64 }
@@ -165,7 +165,10 @@ fn angle_across<E>(f: fn(Complex, F64) -> Complex fails E, z: Complex, gap: Inte
     fails Problem | E {
   from = Complex(gap.from, 0.0)
   to = Complex(gap.to, 0.0)
-  pace = region_pace(Rectangle.between(from, to), none)
+
+  // A lookout that's finer than the floats would refuse any function with rounding errors.
+  pair_gap = max(gap.share(pair_gap_share), gap.float_spacing())
+  pace = Pace { max_step: F64.infinity(), pair_gap }
   var walk = Walk.start(p => f(z, p.re), from, gap.to - gap.from, pace)
   walk.go_to(p => f(z, p.re), to)
   walk.angle

@@ -1,3 +1,5 @@
+import ./winding { region_pace }
+
 const square = Rectangle { left: -1.0, right: 1.0, bottom: -1.0, top: 1.0 }
 
 // Locates the crossings of the square in a narrow gap round 1.

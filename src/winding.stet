@@ -12,7 +12,7 @@ const region_resolution = 16.0
 
 // Unless the caller limits the step, a pole outside doesn't hide a zero that's at least this share
 // of the region's longer side away from it.
-const pair_gap_share = 1.0 / 10_000.0
+pub const pair_gap_share = 1.0 / 10_000.0
 
 // The region's first count is only compared with the next, so it saves samples by looking out for
 // pairs this many times wider. It still sees a lone pair, which spares a third and costlier count.

@@ -139,6 +139,19 @@ test "the scale of the range doesn't matter" {
   expect_gap(spans[3], reach / 2, [crossing(1.0, 0.0, -1)])
 }
 
+// The floats here are 2e-9 apart, and the function is multiplied out, so it has rounding errors.
+test "a gap that's only a few floats wide is resolved" {
+  value = 1e7 + each(0.1, 0.3, 0.77)
+  parameter_tolerance = each(1e-8, 1e-7, 1e-6)
+  range = Interval { from: 1e7, to: 1e7 + 1 }
+  spans = Setup { ..unit, range, parameter_tolerance, place_tolerance: 1e-11 }.sweep((z, p) => {
+    root = Complex(1 + (p - value) / 1000, 0.3)
+    z * z + (3 - root) * z - 3 * root
+  })
+
+  expect_gap(spans[1], value, [crossing(1.0, 0.3, -1)], 1e-11)
+}
+
 test "a range of two floats is one stretch, or one gap" {
   from = each(0.0, 1.0)
   setup = Setup { ..unit, range: Interval { from, to: from.nextafter(2.0) } }
