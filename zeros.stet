@@ -95,6 +95,21 @@ pub fn sweep<E>(
   max_step: F64? = none,
   max_parameter_step: F64? = none,
 ) -> List<Span> fails Problem | E {
+  claim if succeeds { spans.cover(result, range) and spans.alternate(result) }
+  claim if succeeds { spans.add_up(result) }
+  claim if succeeds {
+    every span in result { span.is_sound(region, parameter_tolerance) }
+  }
+
+  claim (fails :bad_range) == not (-F64.infinity() < range.from < range.to < F64.infinity())
+  claim if succeeds {
+    0 < parameter_tolerance < F64.infinity() and 0 < place_tolerance < F64.infinity()
+  }
+
+  claim if fails :bad_parameter_tolerance { not (0 < parameter_tolerance < F64.infinity()) }
+  claim if fails :bad_place_tolerance { not (0 < place_tolerance < F64.infinity()) }
+  claim terminates
+
   sweeping.sweep(
     f, region, range, parameter_tolerance, place_tolerance, max_step, max_parameter_step,
   )

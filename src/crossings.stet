@@ -6,9 +6,10 @@
 // that leaves. So the boundary can be divided much as a box is.
 
 import ./complex { Complex }
+import ./findings { may_precede }
 import ./problem { Problem }
 import ./rectangle { Rectangle }
-import ./walk { Pace, Turns, Walk, log_change, whole_turns }
+import ./walk { Pace, Turns, Walk, floats_between, log_change, whole_turns }
 import ./winding { pair_gap_share }
 
 // The values of a real parameter from `from` up to `to`.
@@ -27,6 +28,12 @@ internal fn Interval.float_spacing(self) -> F64 { Complex(@from, @to).float_spac
 // if they leave.
 pub data Crossing { at: Complex, change: Int }
 
+// Each is on the boundary and changes the count, and they go by real part and then imaginary part.
+pub spec fn are_well_listed(crossings: [Crossing], region: Rectangle) -> Bool {
+  (every each in crossings { each.change != 0 and region.has_on_boundary(each.at) })
+    and (every i in 1..crossings.size { may_precede(crossings[i - 1].at, crossings[i].at) })
+}
+
 // Where to try dividing the boundary. The middle of a side is left out, since zeros often cross
 // there.
 const cut_shares = [0.437, 0.581, 0.349, 0.683, 0.227, 0.797]
@@ -42,6 +49,9 @@ data Piece { from: Complex, middle: Complex, to: Complex }
 // piece isn't calm, they may have canceled.
 data Tally { piece: Piece, change: Turns, is_calm: Bool }
 
+// How many pieces it would lead to, itself included, if it were cut down to single floats.
+spec fn Piece.most_pieces(self) -> Int { max(2 * floats_between(@from, @to) - 1, 1) }
+
 // Returns crossings that add up to `change`, which is the region's count at the end of the gap less
 // that at its start. Returns none if they can't all be placed to within the tolerance.
 pub fn locate_crossings<E>(
@@ -52,9 +62,18 @@ pub fn locate_crossings<E>(
   tolerance: F64,
   pace: Pace,
 ) -> List<Crossing>? fails E {
+  claim if succeeds and result is some(found) {
+    found.sum(each => each.change) == change and are_well_listed(found, region)
+  }
+
   var crossings = List<Crossing>()
-  var pending = try divide(f, share => ring(region, tolerance, share), gap, change, pace)
+  var pending = try tally_boundary(f, region, gap, change, tolerance, pace)
   while pending.pop() is some(next) {
+    invariant crossings.sum(each => each.change) + pending.sum(each => each.change) == change
+    invariant every each in crossings { each.change != 0 and region.has_on_boundary(each.at) }
+    invariant every each in pending { region.has_on_boundary(each.piece.middle) }
+    decreases pending.sum(each => each.piece.most_pieces())
+
     if next.change == 0 and next.is_calm { continue }
 
     if next.piece.is_within(tolerance) {
@@ -65,26 +84,68 @@ pub fn locate_crossings<E>(
       continue
     }
 
-    pending.append(try divide(f, share => next.piece.cut(share), gap, next.change, pace))
+    (first, second) = try tally_parts(f, region, gap, next, pace)
+    pending.push(first)
+    pending.push(second)
   }
 
   crossings.sort_by(crossing => (crossing.at.re, crossing.at.im))
   crossings
 }
 
-// Tallies the pieces that `cut` proposes. The cut is moved if it's too near a crossing, or if the
+// Tallies the whole boundary in pieces. The cuts are moved if one is too near a crossing, or if the
 // pieces don't add up to `change`.
-fn divide<E>(
+fn tally_boundary<E>(
   f: fn(Complex, F64) -> Complex fails E,
-  cut: pure fn(F64) -> List<Piece>?,
+  region: Rectangle,
   gap: Interval,
   change: Int,
+  tolerance: F64,
   pace: Pace,
 ) -> List<Tally>? fails E {
+  claim if succeeds and result is some(tallies) {
+    tallies.sum(each => each.change) == change
+      and every each in tallies { region.has_on_boundary(each.piece.middle) }
+  }
+
   for share in cut_shares {
-    pieces = cut(share) else continue
-    tallies = pieces.map(piece => tally(f, piece, gap, pace)) catch Problem(_) { continue }
-    if tallies.sum(each => each.change) == change { return tallies }
+    pieces = ring(region, tolerance, share)
+    var tallies = List<Tally>(), total = 0
+    for piece in pieces {
+      invariant total == tallies.sum(each => each.change)
+      invariant every each in tallies { region.has_on_boundary(each.piece.middle) }
+
+      next = tally(f, region, piece, gap, pace) else break
+      total += next.change
+      tallies.push(next)
+    }
+
+    if tallies.size == pieces.size and total == change { return tallies }
+  }
+
+  none
+}
+
+// Tallies a piece's two parts, and moves the cut between them in the same way.
+fn tally_parts<E>(
+  f: fn(Complex, F64) -> Complex fails E,
+  region: Rectangle,
+  gap: Interval,
+  parent: Tally,
+  pace: Pace,
+) -> (Tally, Tally)? fails E {
+  claim if succeeds and result is some((first, second)) {
+    first.change + second.change == parent.change
+      and region.has_on_boundary(first.piece.middle)
+      and region.has_on_boundary(second.piece.middle)
+      and first.piece.most_pieces() + second.piece.most_pieces() < parent.piece.most_pieces()
+  }
+
+  for share in cut_shares {
+    (first_piece, second_piece) = parent.piece.cut(share) else continue
+    first = tally(f, region, first_piece, gap, pace) else continue
+    second = tally(f, region, second_piece, gap, pace) else continue
+    if first.change + second.change == parent.change { return (first, second) }
   }
 
   none
@@ -92,23 +153,24 @@ fn divide<E>(
 
 // The whole boundary, as a tiny piece round each corner and a straight one along each side. That
 // way no cut is at a corner, where it would split a crossing or run into it.
-fn ring(region: Rectangle, tolerance: F64, share: F64) -> List<Piece>? {
+fn ring(region: Rectangle, tolerance: F64, share: F64) -> [Piece; 8] {
   across = share * min(tolerance, region.width() / 2)
   up = share * min(tolerance, region.height() / 2)
   [a, b, c, d] = region.corners()
-  bends = [
-    Piece { from: Complex(a.re, a.im + up), middle: a, to: Complex(a.re + across, a.im) },
-    Piece { from: Complex(b.re - across, b.im), middle: b, to: Complex(b.re, b.im + up) },
-    Piece { from: Complex(c.re, c.im - up), middle: c, to: Complex(c.re - across, c.im) },
-    Piece { from: Complex(d.re + across, d.im), middle: d, to: Complex(d.re, d.im - up) },
+  at_a = Piece { from: Complex(a.re, a.im + up), middle: a, to: Complex(a.re + across, a.im) }
+  at_b = Piece { from: Complex(b.re - across, b.im), middle: b, to: Complex(b.re, b.im + up) }
+  at_c = Piece { from: Complex(c.re, c.im - up), middle: c, to: Complex(c.re - across, c.im) }
+  at_d = Piece { from: Complex(d.re + across, d.im), middle: d, to: Complex(d.re, d.im - up) }
+  [
+    at_a,
+    Piece.straight(at_a.to, at_b.from),
+    at_b,
+    Piece.straight(at_b.to, at_c.from),
+    at_c,
+    Piece.straight(at_c.to, at_d.from),
+    at_d,
+    Piece.straight(at_d.to, at_a.from),
   ]
-
-  var pieces = List<Piece>()
-  for i, bend in bends {
-    pieces.extend([bend, Piece.straight(bend.to, bends[(i + 1) % 4].from)])
-  }
-
-  pieces
 }
 
 fn Piece.straight(from: Complex, to: Complex) -> Piece {
@@ -117,11 +179,25 @@ fn Piece.straight(from: Complex, to: Complex) -> Piece {
 
 // Cuts a straight piece in two. Opposite sides are cut at the same places, though they run opposite
 // ways, so that crossings which face each other are listed in their true order.
-fn Piece.cut(self, share: F64) -> List<Piece>? {
+fn Piece.cut(self, share: F64) -> (Piece, Piece)? {
+  claim if result is some((first, second)) {
+    first.most_pieces() + second.most_pieces() < @most_pieces()
+  }
+
   if @from.re != @to.re and @from.im != @to.im { return none }
   (low, _) = try Rectangle.between(@from, @to).cut(share)
   at = Complex(low.right, low.top)
-  [Piece.straight(@from, at), Piece.straight(at, @to)]
+  (Piece.straight(@from, at), Piece.straight(at, @to))
+}
+
+// Whether it's in the region, with its middle on the boundary. This is checked before each walk,
+// since the prover can't follow the arithmetic that places a piece.
+fn Piece.is_on(self, region: Rectangle) -> Bool {
+  Complex { re, im } = @middle
+  region.contains(@from)
+    and region.contains(@middle)
+    and region.contains(@to)
+    and (re == region.left or re == region.right or im == region.bottom or im == region.top)
 }
 
 // Whether all of it is within `distance` of its middle.
@@ -129,25 +205,38 @@ fn Piece.is_within(self, distance: F64) -> Bool {
   (@from - @middle).abs() <= distance and (@to - @middle).abs() <= distance
 }
 
+// Returns none if the function can't be followed round the piece.
 fn tally<E>(
   f: fn(Complex, F64) -> Complex fails E,
+  region: Rectangle,
   piece: Piece,
   gap: Interval,
   pace: Pace,
-) -> Tally fails Problem | E {
-  drift = angle_across(f, piece.to, gap) - angle_across(f, piece.from, gap)
-  later = angle_along(z => f(z, gap.to), piece, pace)
+) -> Tally? fails E {
+  claim if succeeds and result is some(found) {
+    identical(found.piece, piece) and region.has_on_boundary(piece.middle)
+  }
+
+  if not piece.is_on(region) { return none }
 
   start_ratio = log_change(f(piece.from, gap.from).ln(), f(piece.from, gap.to).ln())
   var is_calm = true
-  earlier = angle_along(z => {
-    value = f(z, gap.from)
-    ratio = log_change(value.ln(), f(z, gap.to).ln())
-    if log_change(start_ratio, ratio).abs() >= calm_limit { is_calm = false }
-    value
-  }, piece, pace)
+  angle = {
+    drift = angle_across(f, piece.to, gap) - angle_across(f, piece.from, gap)
+    later = angle_along(z => f(z, gap.to), piece, pace)
+    earlier = angle_along(z => {
+      value = f(z, gap.from)
+      ratio = log_change(value.ln(), f(z, gap.to).ln())
+      if log_change(start_ratio, ratio).abs() >= calm_limit { is_calm = false }
+      value
+    }, piece, pace)
 
-  Tally { piece, change: whole_turns(later - earlier - drift), is_calm }
+    later - earlier - drift
+  } catch Problem(_) {
+    return none
+  }
+
+  Tally { piece, change: whole_turns(angle), is_calm }
 }
 
 // How far the function's value turns along a piece of the boundary.

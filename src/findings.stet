@@ -53,7 +53,7 @@ pub spec fn Findings.is_in_order(self) -> Bool {
   every i in 1..@zeros.size { may_precede(@zeros[i - 1].at, @zeros[i].at) }
 }
 
-spec fn may_precede(a: Complex, b: Complex) -> Bool {
+internal spec fn may_precede(a: Complex, b: Complex) -> Bool {
   a.re < b.re or (a.re == b.re and a.im <= b.im)
 }
 

@@ -2,11 +2,11 @@
 // between them.
 
 import ./complex { Complex }
-import ./crossings { Interval, locate_crossings }
+import ./crossings { Interval, are_well_listed, locate_crossings }
 import ./problem { Problem }
 import ./rectangle { Rectangle }
 import ./scan { Run, scan }
-import ./spans { GapReason, Span, SpanKind }
+import ./spans { GapReason, Span, SpanKind, add_up, alternate, cover }
 import ./walk { Pace, Turns }
 import ./winding { check_region, region_pace }
 
@@ -27,6 +27,12 @@ pub fn sweep<E>(
   max_step: F64?,
   max_parameter_step: F64?,
 ) -> List<Span> fails Problem | E {
+  claim if succeeds { cover(result, range) and alternate(result) }
+  claim if succeeds { add_up(result) }
+  claim if succeeds {
+    every span in result { span.is_sound(region, parameter_tolerance) }
+  }
+
   if not (range.from < range.to and range.from.is_finite() and range.to.is_finite()) {
     fail :bad_range
   }
@@ -47,6 +53,19 @@ pub fn sweep<E>(
   // The open gap begins at `from`, where the count was `before`, and has met `problem` so far.
   var spans = List<Span>(), from = range.from, before: Turns? = none, problem: Problem? = none
   for i, run in runs {
+    invariant if before is some(count) {
+      cover(spans, Interval { from: range.from, to: from })
+        and spans[spans.size - 1].kind == :stretch(count)
+    } else {
+      spans.is_empty() and from == range.from
+    }
+
+    invariant range.from <= from <= range.to
+    invariant if before is not none { i > 0 and from <= runs[i - 1].to }
+    invariant alternate(spans)
+    invariant add_up(spans)
+    invariant every span in spans { span.is_sound(region, parameter_tolerance) }
+
     count = match run.outcome {
       :counted(found) => found
       :uncountable(found) => {
@@ -100,6 +119,11 @@ fn resolve<E>(
   place_tolerance: F64,
   pace: Pace,
 ) -> SpanKind fails E {
+  claim if succeeds { result is not :stretch(_) }
+  claim if succeeds and result is :resolved(found) {
+    found.size >= 1 and found.sum(each => each.change) == change and are_well_listed(found, region)
+  }
+
   if problem is none | some(:zero_or_jump(_))
       and locate_crossings(f, region, gap, change, place_tolerance, pace) is some(crossings)
       and not crossings.is_empty() {

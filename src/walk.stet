@@ -178,7 +178,7 @@ pub fn Walk.go_to<E>(edit self, f: fn(Complex) -> Complex fails E, end: Complex)
 }
 
 // How many floats there are to pass, across and up or down.
-spec fn floats_between(a: Complex, b: Complex) -> Int {
+pub spec fn floats_between(a: Complex, b: Complex) -> Int {
   (rank(a.re) - rank(b.re)).abs() + (rank(a.im) - rank(b.im)).abs()
 }
 
