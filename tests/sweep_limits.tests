@@ -33,6 +33,23 @@ test "a count that holds for just the step is seen, whatever the tolerance" (see
   expect_gap(spans[3], opens + length, [crossing(1.0, 0.0, -1)])
 }
 
+// Each of these windows may go unseen, but some are sure to be met.
+test "a shorter window that happens to be seen is resolved" {
+  var seen = 0
+  for n in 0..20 {
+    opens = 0.3 + F64(n) * 0.005
+    spans = Setup { ..unit, parameter_tolerance: 0.1, max_parameter_step: 0.1 }.sweep(
+      (z, p) => window(z, p, opens, 0.01)
+    )
+    if spans.size == 1 { continue }
+    seen += 1
+    expect_gap(spans[1], opens, [crossing(1.0, 0.0, 1)])
+    expect_gap(spans[3], opens + 0.01, [crossing(1.0, 0.0, -1)])
+  }
+
+  expect seen > 0
+}
+
 test "a large or infinite limit on the parameter's step is cheaper" {
   max_parameter_step = each(0.2, 5.0, F64.infinity())
   spans = Setup { ..unit, max_step: none, max_parameter_step, max_calls: 150_000 }.sweep(
@@ -58,6 +75,18 @@ test "a zero that rests on the boundary on its way across leaves a gap of just t
   expect counts(spans) == [0, 1] and spans.size == 3
   expect spans[1].kind is :unresolved(:uncountable(:zero_or_jump(z))) and (z - 1).abs() < 1e-12
   expect 0.3 - 1e-8 <= spans[1].from < 0.3 and 0.6 < spans[1].to <= 0.6 + 1e-8
+}
+
+test "one that rests there and goes back is no crossing, however loose the tolerance" {
+  spans = Setup { ..unit, parameter_tolerance: 0.5 }.sweep(
+    (z, p) => z - 1 - max((p - 0.3).abs() - 0.01, 0.0)
+  )
+  expect counts(spans) == [0, 0] and spans[1].kind is :unresolved(:uncountable(:zero_or_jump(_)))
+}
+
+test "a gap gives the first of its problems" {
+  spans = unit.sweep((z, p) => if p < 0.3 { z - 1 } else { z / 0.0 })
+  expect spans is [gap] and gap.kind is :unresolved(:uncountable(:zero_or_jump(_)))
 }
 
 test "values at which the function overflows make an unresolved gap" {
@@ -95,6 +124,23 @@ test "a place is as close as was asked, however far the zero moves within the ga
     (z, p) => z - Complex(1 + (p - 0.3) / 100, 0.2 + (p - 0.3) / 2)
   )
   expect_gap(spans[1], 0.3, [crossing(1.0, 0.2, -1)], place_tolerance)
+}
+
+// The zero inside and its pole pass over a good part of the top side while the other zero crosses.
+test "a zero and a pole that slide along the boundary aren't taken for a crossing" {
+  value = each(0.13, 0.3, 0.42, 0.55, 0.71, 0.9)
+  spans = Setup {
+    ..unit,
+    max_step: none,
+    parameter_tolerance: 10.0,
+    max_parameter_step: 10.0,
+  }.sweep((z, p) => {
+    slider = Complex(1.8 * p - 0.9, 1.0)
+    (z - slider + Complex(0.0, 1e-4)) / (z - slider - Complex(0.0, 1e-4)) * (z - p / value)
+  })
+
+  expect counts(spans) == [2, 1]
+  expect_gap(spans[1], value, [crossing(1.0, 0.0, -1)])
 }
 
 // The 3e-13 stands for a rounding error. The range is so short that a value between the two
