@@ -15,7 +15,7 @@ if grep -E 'panic|guard|terminate' added.txt; then exit 1; fi
 # It starts tasks, and its function may panic or loop forever.
 cat > src/main.stet <<'END'
 import tasks
-import local/zeros { Rectangle }
+import local/zeros { Interval, Rectangle }
 
 fn count_modes(gain: F64) -> Int {
   region = Rectangle { left: 0.0, right: 3.0, bottom: -3.0, top: 3.0 }
@@ -29,9 +29,15 @@ fn count_modes(gain: F64) -> Int {
   found.zeros.size
 }
 
-fn main() { Console.print("{tasks.map([1.0, 2.0], gain => count_modes(gain))}") }
+fn count_spans() -> Int {
+  region = Rectangle { left: 0.0, right: 3.0, bottom: -3.0, top: 3.0 }
+  gains = Interval { from: 1.0, to: 2.0 }
+  zeros.sweep((s, gain) => s + gain * (-s).exp(), region, gains, 1e-8, 1e-6).size
+}
+
+fn main() { Console.print("{tasks.map([1.0, 2.0], gain => count_modes(gain))} {count_spans()}") }
 END
 
 stet release
-test "$(out/main)" = "[0, 2]"
+test "$(out/main)" = "[0, 2] 3"
 echo "adding: passed"
