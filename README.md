@@ -1,5 +1,5 @@
 # zeros
-Counts and locates all the zeros of an analytic function in a rectangle of the complex plane, with their multiplicities. It needs no derivative and no starting guess. It counts how often the function's value circles the origin along the boundary, splits boxes that hold several zeros, and polishes single and repeated ones.
+Counts and locates all the zeros of an analytic function in a rectangle of the complex plane, with their multiplicities. It needs no derivative and no starting guess. It counts how often the function's value circles the origin along the boundary, splits boxes that hold several zeros, and polishes single and repeated ones. It can also sweep a parameter, and show where zeros enter and leave.
 
 Add it to your project with `stet add PATH/TO/THIS/FOLDER local/zeros`. This program finds the modes of the delayed system x'(t) = -2 x(t - 1):
 
@@ -18,12 +18,61 @@ demo/main.stet is a longer one, on stability and resonances.
 |-|-|
 | `find(f, region, tolerance)` | Returns the region's `count`, its `zeros` and any `unresolved` boxes. The tolerance is a distance. |
 | `count(f, region)` | Returns the same count, without the work of locating. |
-| `max_step` | An optional last argument of both: the furthest apart that samples of a boundary may be. See below. |
+| `sweep(f, region, range, parameter_tolerance, place_tolerance)` | Returns the counts along a parameter's range, and the crossings between them. See below. |
+| `max_step` | An optional argument of all three: the furthest apart that samples of a boundary may be. See below. |
 | `Zero` | Its place `at`, its `multiplicity`, and the small `box` in which that many zeros were counted. |
 | `Unresolved` | A `box` whose zeros couldn't be located that closely, their `count`, and the `reason`. |
 | `Complex(re, im)` | Has `+ - * /`, also with floats, and `abs arg conj sqrt exp ln powi sin cos sinh cosh`. `Complex.i()` is i. |
 
-Both calls fail with a `Problem` if an argument is bad or the region can't be counted, as when a zero is on its boundary. If `f` fails, so does the call, which is how to cancel it or limit its work. Counting typically takes a few thousand calls of `f`, and more if it's noisy or has many zeros. Locating a zero takes a few hundred more, and a few thousand in a tight cluster or beside a pole.
+`find` and `count` fail with a `Problem` if an argument is bad or the region can't be counted, as when a zero is on its boundary. If `f` fails, so does the call, which is how to cancel it or limit its work. Counting typically takes a few thousand calls of `f`, and more if it's noisy or has many zeros. Locating a zero takes a few hundred more, and a few thousand in a tight cluster or beside a pole.
+
+## Sweeping a parameter
+This program shows which delays keep s² + 0.1s + 1 + 0.5e^(-ps) stable, and at what frequency it rings when that changes. The function has to be continuous in the parameter.
+
+    import local/zeros { Interval, Rectangle }
+
+    fn main() {
+      region = Rectangle { left: 0.0, right: 3.0, bottom: -3.0, top: 3.0 }
+      delays = Interval { from: 0.0, to: 6.0 }
+      spans = zeros.sweep((s, p) => s * s + 0.1 * s + 1 + 0.5 * (-p * s).exp(), region, delays, 1e-8, 1e-6)
+      for span in spans {
+        (from, to) = (span.from.to_fixed(3), span.to.to_fixed(3))
+        match span.kind {
+          :stretch(count) => Console.print("{from} to {to}: {count} unstable")
+          :resolved(crossings) => for crossing in crossings {
+            Console.print("  {crossing.change} at {crossing.at.im.to_fixed(3)}i")
+          }
+          :unresolved(reason) => Console.print("{from} to {to}: {reason}")
+        }
+      }
+    }
+
+It prints:
+
+    0.000 to 0.202: 0 unstable
+      1 at -1.219i
+      1 at 1.219i
+    0.202 to 4.220: 2 unstable
+      -1 at -0.711i
+      -1 at 0.711i
+    4.220 to 5.358: 0 unstable
+      1 at -1.219i
+      1 at 1.219i
+    5.358 to 6.000: 2 unstable
+
+Each `Span` has its ends, `from` and `to`. Stretches and gaps alternate, in rising order, and cover the range exactly.
+
+| Its `kind` | What it is |
+|-|-|
+| `:stretch(count)` | The region has this many zeros all along it. |
+| `:resolved(crossings)` | A gap between two stretches, no wider than `parameter_tolerance`. Each `Crossing` has a point `at` on the boundary, within `place_tolerance` of where a zero crosses, and a `change`: its multiplicity, which is negative if it leaves. They're listed by real part, and then by imaginary part. Zeros that cross that near one point may be given as one. |
+| `:unresolved(reason)` | Any other gap. The `GapReason` is `:uncountable(problem)` if counting failed at a value in it, as when a zero stays on the boundary or `f` overflows. The stretches beside it reach to within `parameter_tolerance` of such values, if rounding allows. Otherwise the count changes, and it's `:value_not_pinned` or `:place_not_pinned`. |
+
+**Any count that holds for at least 1/500 of the range appears as a stretch. Crossings that cancel within less, and a zero that only touches the boundary, may go unseen.** So may a shorter run of values that can't be counted. Pass `max_parameter_step` to put another length in place of that one, as in `max_parameter_step: 0.0004`. A larger one is cheaper.
+
+- A sweep costs about 510 counts, or one for each `max_parameter_step` of the range, and some 30 more for each gap. That's typically one to three million calls of `f`. All that's said of counting below holds at every value, and `max_step` is passed on to it.
+- The values right beside a crossing can't be counted. If they take up nearly all of `parameter_tolerance`, its gap is `:uncountable`. That happens to a zero that crosses very slowly or that rounding blurs, and a larger tolerance resolves it. A `place_tolerance` that's too fine can give that reason too.
+- A sweep only fails if `f` does, or with a `Problem` that names a bad argument.
 
 ## Getting good answers
 - **Keep poles and branch cuts out of the region.** Each pole hides a zero from the count, and can't always be noticed.
@@ -45,16 +94,18 @@ The rule doesn't cover these, which can give a wrong count with no warning:
 Any `max_step` takes the place of the rule, so a large one sees less than none does. If `f` has no poles nearby, `max_step: F64.infinity()` gives the cheapest count: about 130 calls for z - 0.3 on the square from -1 - i to 1 + i, in place of about 2,500.
 
 ## What's proved
-The proofs are for any function that doesn't itself call `find` or `count`, or fail with a `Problem`. One that does is only tested.
+The proofs are for any function that doesn't itself call this package's `find`, `count` or `sweep`, or fail with a `Problem`. One that does is only tested.
 
 These hold for calls that fail too:
-- `f` is never called outside the region.
-- Both calls end, if each call of `f` does. That puts no useful limit on how long they take.
-- Neither call panics, unless `f` does. Running out of memory isn't covered.
-- If a call fails with `zero_or_jump` or `not_finite`, the point that it gives is on the region's boundary.
+- `f` is never called outside the region, or outside a sweep's range.
+- Every call ends, if each call of `f` does. That puts no useful limit on how long it takes.
+- No call panics, unless `f` does. Running out of memory isn't covered.
+- If `find` or `count` fails with `zero_or_jump` or `not_finite`, the point that it gives is on the region's boundary.
 - `find` fails with `bad_tolerance` just when the tolerance isn't finite and more than 0.
+- `sweep` fails with `bad_range` just when the range is empty, backward or not finite. It refuses a tolerance that isn't finite and more than 0, and calls no other one bad.
+- `sweep` never fails with a `Problem` once it has called `f`.
 
-The first three rest on checks that run at each step along a line, since the prover can't follow that arithmetic: the step moves and stays on the line, the value turns by less than a radian, and a refused step is tried again shorter. Otherwise the function counts as one that can't be followed there.
+The first three rest on checks that run at each step along a line, since the prover can't follow that arithmetic: the step moves and stays on the line, the value turns by less than a radian, and a refused step is tried again shorter. Otherwise the function counts as one that can't be followed there. A sweep also checks that each piece of the boundary is in the region before it follows it.
 
 These hold whenever `find` returns:
 - The multiplicities and the counts of the unresolved boxes add up exactly to the count for the whole region, and each is at least 1.
@@ -64,19 +115,29 @@ These hold whenever `find` returns:
 - The two parts of a split cover their parent exactly, and each was itself counted.
 - Its count is worked out by the same routine as `count`'s, from the same region and `max_step`.
 
+These hold whenever `sweep` returns:
+- Its stretches and gaps alternate, rise, and cover the range exactly. None is a single value.
+- A count was made for each end of a stretch, and both gave the stretch's count.
+- A resolved gap lies between two stretches, is no wider than the parameter's tolerance, and has at least one crossing.
+- Its crossings are listed by real part, and then by imaginary part, and none has a change of 0.
+
 These are checked on every call, and it's proved that no answer gets past the checks:
 - A split is accepted only if its parts' counts add up to the parent's.
 - A reported zero is in its box, and every corner of that box is within the tolerance of it.
+- Across a resolved gap, the count changes by just the sum of its crossings, and each is on the boundary.
 
-**The proofs stop at the count of a box.** That it's the true number of zeros there is only tested, against functions whose zeros are known. So a reported zero is proved to be near a true one only if its box's count is right.
+**The proofs stop at the count of a box.** That it's the true number of zeros there is only tested, against functions whose zeros are known. So a reported zero is proved to be near a true one only if its box's count is right. The proofs would also let a sweep leave its whole range unresolved.
 
 These are only tested too:
 - That a call succeeds when it should, that zeros get resolved, and that lines move away from them.
 - That a zero or a pole on the boundary fails the call, and that the point it gives is near that one.
-- That a bad region or `max_step` fails the call, and so does a failure of `f`.
+- That a bad region or step limit fails the call, and so does a failure of `f`.
 - The rule for poles just outside, and what it costs.
 - That rounding errors don't slow a search to a crawl.
+- That a stretch's count is the one that `count` gives, at its ends and between them, and that a sweep sees each count that holds for long enough.
+- That gaps get resolved, that a crossing is near a true one and has its multiplicity, and that crossings at one value share a gap.
+- That an unresolved gap gives the right reason and is no wider than it has to be, and what a sweep costs.
 - The arithmetic of `Complex`.
-- That samples keep to `max_step`, and that the two calls' counts agree.
+- That samples keep to `max_step`, and that the three calls' counts agree.
 
 `stet add` proves the claims again, to see that the loops end. That can take a minute, and it then has no panic, guard or loop to warn of. slow/adding.sh tests that.
