@@ -1,7 +1,7 @@
 # Notes
 
 ## Open questions about the spec
-- **Does the limit of 4 million calls cover a sweep that has a step limit?** It's taken to cover sweeps that have none. A limit of 1/2,500 of the range needs 2,500 counts, and rule 8 makes each cost about 2,600 calls.
+- **For a real function, may a pair that's within the tolerance of the real axis be given as one real zero?** It's taken that it may, with their total multiplicity. Rule 13 allows that, and rounded values can't tell such a pair from a repeated real zero, which has to be exactly real.
 
 ## Rules that must always hold
 1. No zero that was counted goes missing: the multiplicities and the counts of the unresolved boxes add up exactly to the count for the whole region.
@@ -26,9 +26,14 @@
 20. Crossings at the same value share a gap, so a conjugate pair never leaves a stretch between its two.
 21. A value at which the rectangle can't be counted doesn't fail a sweep. It gives an unresolved gap, with counting's problem. The stretches beside it reach to within the parameter's tolerance of such values, as far as rounding allows.
 22. A bad range, rectangle, tolerance or step limit fails a sweep before my function is called, and the failure says which. If my function fails, so does the sweep.
+23. When I say that my function is real, a real zero has an imaginary part of exactly 0, which isn't negative zero. That goes for a repeated one too.
+24. The two zeros of a conjugate pair then have the very same real part and multiplicity, and exactly opposite imaginary parts. They're separate entries, and the lower comes before the upper. My rectangle needn't be symmetric, and a zero whose conjugate is outside it is given alone.
+25. That my function is real is my promise, and isn't checked. It doesn't change the count, the failures or what a step limit does.
+26. With that promise, locating hundreds of pairs takes at most two thirds of the calls that it takes without.
+27. When I don't say that my function is real, rules 23 to 26 change no answer and no cost.
 
 ## Other rules
-- Zeros are listed by real part, and then by imaginary part. Rounding decides the order of a conjugate pair. Unresolved boxes are in no set order.
+- Zeros are listed by real part, and then by imaginary part. Unless I say that my function is real, rounding decides the order of a conjugate pair. Unresolved boxes are in no set order.
 - A zero or a pole counts as on the boundary if it's within about 1e-13 of it, relative to its distance from the origin, or if rounding makes the function jump there. A repeated one may be that much times its multiplicity away.
 - A region is a `bad_region` if its longer side is under about 3e-14 of its distance from the origin, or under about 3e-320. A `max_step` is bad if it's finer than the floats in the region.
 - The whole region is counted more and more finely until two counts in a row agree. If four don't settle it, the call fails with `unsteady_count`.
