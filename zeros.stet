@@ -54,11 +54,15 @@ pub fn count<E>(f: fn(Complex) -> Complex fails E, region: Rectangle, max_step: 
 // Counts the zeros as `count` does, and locates each to within `tolerance`, which is a distance.
 // Zeros that are all that near one point may be reported as one repeated zero. Those that can't be
 // located so closely are returned as unresolved boxes.
+//
+// `is_real` is a promise, which isn't checked, that `f(z.conj())` is `f(z).conj()`. A real zero
+// then has an imaginary part of exactly 0, and the two zeros of a pair are exact mirror images.
 pub fn find<E>(
   f: fn(Complex) -> Complex fails E,
   region: Rectangle,
   tolerance: F64,
   max_step: F64? = none,
+  is_real: Bool = false,
 ) -> Findings fails Problem | E {
   claim if succeeds {
     last winding.survey_region(region: region, max_step: max_step) returned whole
@@ -76,7 +80,7 @@ pub fn find<E>(
 
   if not (tolerance > 0 and tolerance.is_finite()) { fail :bad_tolerance }
   whole = winding.survey_region(f, region, max_step)
-  search.search(f, whole, tolerance, winding.region_pace(region, max_step))
+  search.search(f, whole, tolerance, winding.region_pace(region, max_step), is_real)
 }
 
 // Shows how the region's count changes as `f`'s real parameter goes through a range. Returns

@@ -8,8 +8,12 @@ import ./winding { was_counted }
 // Exactly `multiplicity` zeros were counted in `box`, all of which is within the tolerance of `at`.
 pub data Zero { at: Complex, multiplicity: Int, box: Rectangle }
 
+internal fn Zero.conj(self) -> Zero { Zero { ..self, at: @at.conj(), box: @box.conj() } }
+
 // A box whose zeros were counted, but couldn't be located to within the tolerance.
 pub data Unresolved { box: Rectangle, count: Int, reason: Reason }
+
+internal fn Unresolved.conj(self) -> Unresolved { Unresolved { ..self, box: @box.conj() } }
 
 pub data Findings {
   // The count for the whole region, which the multiplicities and the unresolved counts add up to.

@@ -78,6 +78,30 @@ internal spec fn Rectangle.is_tiled_by(self, low: Rectangle, high: Rectangle) ->
   side_by_side or stacked
 }
 
+// Its mirror image in the real axis.
+internal fn Rectangle.conj(self) -> Rectangle { Rectangle { ..self, bottom: -@top, top: -@bottom } }
+
+// Whether the real axis runs through its inside.
+internal fn Rectangle.spans_axis(self) -> Bool { @bottom < 0 < @top }
+
+// Whether it's its own mirror image.
+internal fn Rectangle.is_symmetric(self) -> Bool { @bottom == -@top }
+
+// Cuts a rectangle that spans the real axis so that the part on the axis is symmetric. Only a
+// symmetric one has a choice of lines. If that's cut into a middle and an upper part, the rest of
+// it is the upper part's mirror image.
+internal fn Rectangle.cut_symmetrically(self, share: F64) -> (Rectangle, Rectangle)? {
+  if not @is_symmetric() {
+    im = if @top > -@bottom { -@bottom } else { -@top }
+    return (Rectangle { ..self, top: im }, Rectangle { ..self, bottom: im })
+  }
+
+  if @width() >= @height() { return @cut(share) }
+  im = @top * share
+  if not (0 < im < @top) { return none }
+  (Rectangle { ..self, bottom: -im, top: im }, Rectangle { ..self, bottom: im })
+}
+
 // Whether every point of the rectangle is within `distance` of z.
 internal fn Rectangle.is_within(self, distance: F64, z: Complex) -> Bool {
   @corners().all(corner => (corner - z).abs() <= distance)

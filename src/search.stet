@@ -1,4 +1,7 @@
 // Divides a region until each of its zeros is located, or is in a box that can't be divided.
+//
+// A real function's zeros mirror each other in the real axis. So its boxes on the axis are kept
+// symmetric, and of two that mirror each other, only the upper is searched.
 
 import ./complex { Complex }
 import ./findings { Findings, Unresolved, Zero, boxes_round }
@@ -11,10 +14,12 @@ import ./winding { Survey, inner_pace, survey, was_counted }
 
 // A box that's still to be searched. It's worth polishing if it has one zero, or if the split that
 // made it left all the zeros together, as every split does to a repeated one.
-data Task { survey: Survey, is_worth_polishing: Bool }
+// If it's mirrored, it stands for its mirror image too.
+data Task { survey: Survey, is_worth_polishing: Bool, is_mirrored: Bool }
 
-fn Task.of(part: Survey, parent: Survey) -> Task {
-  Task { survey: part, is_worth_polishing: part.count == 1 or part.count == parent.count }
+fn Task.of(part: Survey, parent: Survey, is_mirrored: Bool) -> Task {
+  is_worth_polishing = part.count == 1 or part.count == parent.count
+  Task { survey: part, is_worth_polishing, is_mirrored }
 }
 
 // How many boxes it would lead to, itself included, if it were split down to single cells.
@@ -25,6 +30,7 @@ pub fn search<E>(
   whole: Survey,
   tolerance: F64,
   region_pace: Pace,
+  is_real: Bool,
 ) -> Findings fails E {
   proved require whole.count >= 0 and whole.box.has_area()
 
@@ -44,7 +50,7 @@ pub fn search<E>(
 
   proof has_a_cell(whole.box)
   var zeros = List<Zero>(), unresolved = List<Unresolved>()
-  var pending: List<Task> = [Task.of(whole, whole)]
+  var pending: List<Task> = [Task.of(whole, whole, false)]
   while pending.pop() is some(task) {
     invariant zeros.sum(zero => zero.multiplicity)
         + unresolved.sum(rest => rest.count)
@@ -74,26 +80,37 @@ pub fn search<E>(
     if next.count == 0 { continue }
 
     polished = if task.is_worth_polishing {
-      polished_zero(f, next, tolerance, region_pace)
+      polished_zero(f, next, tolerance, region_pace, is_real)
     } else {
       none
     }
 
-    if (polished else zero_at(next.box.center(), next, tolerance)) is some(zero) {
+    if (polished else central_zero(next, tolerance, is_real)) is some(zero) {
       zeros.push(zero)
+      if task.is_mirrored { zeros.push(zero.conj()) }
       continue
     }
 
-    match split(f, next, region_pace) {
+    match split(f, next, region_pace, is_real) {
       :parts(low, high) => {
         proof tiles_share_cells(next.box, low.box, high.box)
         proof has_a_cell(low.box)
         proof has_a_cell(high.box)
-        prove Task.of(low, next).most_boxes() + Task.of(high, next).most_boxes() < task.most_boxes()
-        pending.push(Task.of(high, next))
-        pending.push(Task.of(low, next))
+        low_task = Task.of(low, next, task.is_mirrored)
+        high_task = Task.of(high, next, task.is_mirrored)
+        prove low_task.most_boxes() + high_task.most_boxes() < task.most_boxes()
+        pending.push(high_task)
+        pending.push(low_task)
       }
-      :refused(reason) => unresolved.push(Unresolved { box: next.box, count: next.count, reason })
+      :folded(middle, upper) => {
+        pending.push(Task.of(upper, next, true))
+        pending.push(Task.of(middle, next, false))
+      }
+      :refused(reason) => {
+        rest = Unresolved { box: next.box, count: next.count, reason }
+        unresolved.push(rest)
+        if task.is_mirrored { unresolved.push(rest.conj()) }
+      }
     }
   }
 
@@ -112,6 +129,7 @@ fn polished_zero<E>(
   outer: Survey,
   tolerance: F64,
   region_pace: Pace,
+  is_real: Bool,
 ) -> Zero? fails E {
   proved require outer.box.has_area()
 
@@ -121,13 +139,26 @@ fn polished_zero<E>(
 
   claim if succeeds and result is some(zero) { was_counted(zero.box, zero.multiplicity) }
 
-  at = try polish(f, outer, tolerance)
+  at = try place(try polish(f, outer, tolerance), outer.box, is_real)
 
   // The corners of this box are just within the tolerance.
   box = outer.box.around(at, 0.68 * tolerance)
   if not box.is_proper() { return none }
   inner = survey(f, box, inner_pace(region_pace, box)) catch Problem(_) { return none }
   if inner.count == outer.count { zero_at(at, inner, tolerance) } else { none }
+}
+
+// Reports a box's zeros as one at its center, if it's small enough.
+fn central_zero(counted: Survey, tolerance: F64, is_real: Bool) -> Zero? {
+  zero_at(try place(counted.box.center(), counted.box, is_real), counted, tolerance)
+}
+
+// Where to report a box's zeros, if they seem to be at `near`. A real function's zeros in a
+// symmetric box can only be together on the axis. In a lopsided one they may be on it or off it, so
+// that has to be split first.
+fn place(near: Complex, box: Rectangle, is_real: Bool) -> Complex? {
+  if not (is_real and box.spans_axis()) { return near }
+  if box.is_symmetric() { Complex(near.re, 0.0) } else { none }
 }
 
 // Reports a box's zeros as one at `at`, if that's near enough to them wherever in the box they are.

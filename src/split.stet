@@ -39,10 +39,20 @@ pub Reason is Shown {
   }
 }
 
-pub type Split = parts(Survey, Survey) | refused(Reason)
+pub type Split =
+  | parts(Survey, Survey)
+  // The middle and the upper part of a real function's symmetric box. The lower part is the upper
+  // one's mirror image, so it has the same count.
+  | folded(Survey, Survey)
+  | refused(Reason)
 
-pub fn split<E>(f: fn(Complex) -> Complex fails E, parent: Survey, region_pace: Pace) -> Split
-    fails E {
+// For a real function, a part that spans the real axis is always symmetric about it.
+pub fn split<E>(
+  f: fn(Complex) -> Complex fails E,
+  parent: Survey,
+  region_pace: Pace,
+  is_real: Bool = false,
+) -> Split fails E {
   claim if succeeds and result is :parts(low, high) {
     low.count + high.count == parent.count
       and low.count >= 0
@@ -58,21 +68,32 @@ pub fn split<E>(f: fn(Complex) -> Complex fails E, parent: Survey, region_pace: 
   // The parts don't pay for the region's whole lookout until their counts have failed to add up.
   max_step = region_pace.max_step
   var reason = Reason.no_clear_line, pace = inner_pace(region_pace, parent.box)
+  is_on_axis = is_real and parent.box.spans_axis()
+
+  // A lopsided region's line can't be moved. But it's the mirror image of a side, and so is as
+  // clear of the zeros as that is.
+  is_fixed = is_on_axis and not parent.box.is_symmetric()
   for moves, share in line_shares {
-    (low_box, high_box) = parent.box.cut(share) else continue
+    cut = if is_on_axis { parent.box.cut_symmetrically(share) } else { parent.box.cut(share) }
+    (low_box, high_box) = cut else continue
     from = Complex(high_box.left, high_box.bottom)
     across = Complex(low_box.right, low_box.top) - from
     to = parent.box.nearest(from + across * Complex(1.0, lean))
     usual_step = min(parent.mean_step, (to - from).abs() / 8)
-    if not is_clear(f, from, to, max_step, usual_step / crowding_limit.ldexp(moves)) { continue }
+    min_step = usual_step / crowding_limit.ldexp(moves)
+    if not (is_fixed or is_clear(f, from, to, max_step, min_step)) { continue }
 
     // The parts share no samples with each other or with the parent. If they did, their counts
     // would add up however wrong they were.
     low = survey(f, low_box, pace) catch Problem(_) { continue }
     high = survey(f, high_box, pace) catch Problem(_) { continue }
-    if low.count + high.count == parent.count {
+    is_folded = low_box.bottom > parent.box.bottom
+    mirrored_count = if is_folded { high.count } else { 0 }
+    if low.count + high.count + mirrored_count == parent.count {
       return if low.count < 0 or high.count < 0 {
         :refused(:pole_inside)
+      } else if is_folded {
+        :folded(low, high)
       } else {
         :parts(low, high)
       }

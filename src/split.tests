@@ -93,3 +93,22 @@ test "a box with no float across it can't be cut" {
   expect Rectangle { left: 1.0, right: next, bottom: 1.0, top: next }.cut(0.5) is none
   expect Rectangle { left: 0.0, right: 1e-20, bottom: 1.0, top: next }.cut(0.5) is none
 }
+
+test "a real function's lopsided box is cut at the mirror image of its nearer side" {
+  box = Rectangle { ..square, top: 3.0 }
+  expect box.cut_symmetrically(0.5) == (square, Rectangle { ..box, bottom: 1.0 })
+  expect box.conj().cut_symmetrically(0.5) == (Rectangle { ..box, bottom: -3.0, top: -1.0 }, square)
+}
+
+test "its tall symmetric box is folded, if the upper part counted twice makes up the count" {
+  tall = Rectangle { ..square, bottom: -4.0, top: 4.0 }
+  parent = survey(z => z * (z * z + 9), tall, any_step)
+  expect split(z => z * (z * z + 9), parent, any_step, is_real: true) is :folded(middle, upper)
+    and middle.box == Rectangle { ..tall, bottom: -upper.box.bottom, top: upper.box.bottom }
+    and upper.box == Rectangle { ..tall, bottom: middle.box.top }
+    and (middle.count, upper.count) == (1, 1)
+
+  miscounted = Survey { ..parent, count: each(2, 4) }
+  expect split(z => z * (z * z + 9), miscounted, any_step, is_real: true)
+    == :refused(:counts_disagree)
+}

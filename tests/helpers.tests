@@ -43,3 +43,31 @@ pub fn expect_located(found: Findings, roots: [Complex], tolerance: F64) {
   expect found.unresolved == []
   expect_accounted_for(found, roots, tolerance)
 }
+
+// These zeros, and the conjugates of those that aren't real.
+pub fn with_conjugates(roots: [Complex]) -> List<Complex> {
+  roots.flat_map(root => if root.im == 0 { [root].list() } else { [root.conj(), root].list() })
+}
+
+// Judges a real function's findings as `expect_accounted_for` does. A zero that stands for a real
+// one has to be exactly real, and any other has to come with its exact mirror image, if the region
+// holds that.
+pub fn expect_mirrored(found: Findings, roots: [Complex], tolerance: F64) {
+  expect_accounted_for(found, roots, tolerance)
+  for zero in found.zeros {
+    inside = roots.filter(root => zero.box.contains(root))
+    if inside.any(root => zero.box.contains(root.conj())) {
+      expect zero.at.im.bits() == 0
+      continue
+    }
+
+    expect zero.at.im != 0
+    if inside.any(root => roots.has(root.conj())) {
+      expect found.zeros.any(other => {
+        other.at.re.bits() == zero.at.re.bits()
+          and other.at.im == -zero.at.im
+          and other.multiplicity == zero.multiplicity
+      })
+    }
+  }
+}

@@ -1,0 +1,98 @@
+// A function that's said to be real has exactly real zeros, and exact conjugate pairs.
+
+import math { pi }
+import zeros { Complex, Findings, Rectangle }
+import ./helpers { expect_mirrored, product, square, with_conjugates }
+
+// Expects just these zeros, given to ten decimals and in order, with their multiplicities.
+fn expect_listed(found: Findings, listed: [(F64, F64, Int)]) {
+  expect found.count == listed.sum(((_, _, multiplicity)) => multiplicity)
+  expect found.unresolved == [] and found.zeros.size == listed.size
+  for i, zero in found.zeros {
+    (re, im, multiplicity) = listed[i]
+    expect (zero.at.re - re).abs() <= 0.5e-10 and (zero.at.im - im).abs() <= 0.5e-10
+    expect zero.multiplicity == multiplicity
+    if im == 0 { expect zero.at.im.bits() == 0 }
+    if im > 0 { expect found.zeros[i - 1].at == zero.at.conj() }
+  }
+}
+
+test "a delayed system's modes come in exact pairs, the lower first" {
+  region = Rectangle { left: -2.0, right: 3.0, bottom: -10.0, top: 10.0 }
+  max_step = each(none, some(F64.infinity()), some(0.01))
+  expect_listed(zeros.find(s => s + 2 * (-s).exp(), region, 1e-10, max_step, is_real: true), [
+    (-1.3607494244, -7.6785890798, 1),
+    (-1.3607494244, 7.6785890798, 1),
+    (0.1728160028, -1.6736864137, 1),
+    (0.1728160028, 1.6736864137, 1),
+  ])
+}
+
+test "the modes that only decay are exactly real" {
+  region = Rectangle { left: -4.0, right: 1.0, bottom: -10.0, top: 10.0 }
+  expect_listed(zeros.find(s => s + 0.2 * (-s).exp(), region, 1e-10, is_real: true), [
+    (-3.7223204849, -7.3872302106, 1),
+    (-3.7223204849, 7.3872302106, 1),
+    (-2.5426413578, 0.0, 1),
+    (-0.2591711018, 0.0, 1),
+  ])
+}
+
+test "the sine's zeros are exactly real" {
+  region = Rectangle { left: -10.0, right: 10.0, bottom: -1.0, top: 1.0 }
+  found = zeros.find(z => z.sin(), region, 1e-10, is_real: true)
+  expect_listed(found, List.filled_by(7, n => (pi * F64(n - 3), 0.0, 1)))
+}
+
+test "repeated zeros are exactly real, or in exact pairs" {
+  found = zeros.find(z => (z - 1).powi(2) * (z * z + 1).powi(3), square(2.0), 1e-8, is_real: true)
+  expect_listed(found, [(0.0, -1.0, 3), (0.0, 1.0, 3), (1.0, 0.0, 2)])
+}
+
+test "a pair beside poles just outside is found" {
+  region = Rectangle { ..square(10.0), left: 0.0 }
+  found =
+    zeros.find(s => 1 + 0.01 * (-s).exp() / (s * s + 0.004 * s + 1), region, 1e-9, is_real: true)
+  expect_listed(found, [(0.0021940914, -1.0026874825, 1), (0.0021940914, 1.0026874825, 1)])
+}
+
+test "a real zero on the boundary fails the call, just as it does without the promise" {
+  region = each(Rectangle { ..square(3.0), left: 0.0 }, Rectangle { ..square(3.0), bottom: 0.0 })
+  _ = zeros.find(s => s * (s + 2 * (-s).exp()), region, 1e-10) catch problem {
+    expect problem is :zero_or_jump(z) and z.abs() < 1e-13
+    expect zeros.find(s => s * (s + 2 * (-s).exp()), region, 1e-10, is_real: true) fails problem
+    return
+  }
+
+  expect false
+}
+
+// On so coarse a grid, roots often repeat, and often lie on a dividing line.
+type GridLine = Int where -5 <= it <= 5
+
+// The region may be symmetric or lopsided, or lie to one side of the axis.
+test "a real polynomial's roots are mirrored in any region, without leaving it" (
+  points: List<(GridLine, GridLine)>,
+  bottom: GridLine,
+  top: GridLine,
+  is_symmetric: Bool,
+) {
+  roots = with_conjugates(points.first_items(6).map(((re, im)) => Complex(F64(re), F64(im / 2))))
+  region = if is_symmetric {
+    Rectangle { ..square(F64(top.abs()) + 0.5), left: -4.5, right: 4.5 }
+  } else {
+    Rectangle {
+      ..square(4.5),
+      bottom: F64(min(bottom, top)) - 0.5,
+      top: F64(max(bottom, top)) + 0.5,
+    }
+  }
+
+  found = zeros.find(z => {
+    expect region.contains(z)
+    product(roots, z)
+  }, region, 1e-6, is_real: true)
+
+  expect found.unresolved == []
+  expect_mirrored(found, roots.filter(root => region.contains(root)), 1e-6)
+}
