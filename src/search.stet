@@ -144,7 +144,7 @@ fn polished_zero<E>(
   // The corners of this box are just within the tolerance.
   box = outer.box.around(at, 0.68 * tolerance)
   if not box.is_proper() { return none }
-  inner = survey(f, box, inner_pace(region_pace, box)) catch Problem(_) { return none }
+  inner = survey(f, box, inner_pace(region_pace, box), is_real) catch Problem(_) { return none }
   if inner.count == outer.count { zero_at(at, inner, tolerance) } else { none }
 }
 

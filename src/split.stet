@@ -85,8 +85,8 @@ pub fn split<E>(
 
     // The parts share no samples with each other or with the parent. If they did, their counts
     // would add up however wrong they were.
-    low = survey(f, low_box, pace) catch Problem(_) { continue }
-    high = survey(f, high_box, pace) catch Problem(_) { continue }
+    low = survey(f, low_box, pace, is_real) catch Problem(_) { continue }
+    high = survey(f, high_box, pace, is_real) catch Problem(_) { continue }
     is_folded = low_box.bottom > parent.box.bottom
     mirrored_count = if is_folded { high.count } else { 0 }
     if low.count + high.count + mirrored_count == parent.count {

@@ -200,7 +200,9 @@ pub fn whole_turns(angle: F64) -> Turns {
   (angle / tau).round().to_int_clamped(-angle_bound, angle_bound)
 }
 
-// Estimates the mean of the zeros inside a walk that has come back to its start.
+// Estimates the mean of the zeros inside a walk that has come back to its start. If a real function
+// was followed from the real axis back to it, the real part is that of the mean for the walk and
+// its mirror image together.
 pub fn Walk.centroid(self) -> Complex { @origin + @moment / Complex(0.0, @angle) * @size }
 
 // How long this step is, as a share of the longest that can be trusted.

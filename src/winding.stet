@@ -4,7 +4,7 @@
 import ./complex { Complex }
 import ./problem { Problem }
 import ./rectangle { Rectangle }
-import ./walk { Pace, Turns, Walk, steps_per_line }
+import ./walk { Pace, Turns, Walk, steps_per_line, whole_turns }
 
 // The whole region's boundary has to keep further from a zero than a later walk needs to, since
 // the boxes inside will go along it again.
@@ -17,6 +17,9 @@ pub const pair_gap_share = 1.0 / 10_000.0
 // The region's first count is only compared with the next, so it saves samples by looking out for
 // pairs this many times wider. It still sees a lone pair, which spares a third and costlier count.
 const first_gap_factor = 5.0
+
+// A walk that's this much finer doesn't divide a side evenly, and so steps over its midpoint.
+const uneven_fineness = 1.137
 
 // What a walk round a box found.
 pub data Survey {
@@ -33,13 +36,27 @@ pub spec fn was_counted(box: Rectangle, count: Int) -> Bool {
   any survey returned counted { identical(counted.box, box) and counted.count == count }
 }
 
-pub fn survey<E>(f: fn(Complex) -> Complex fails E, box: Rectangle, pace: Pace) -> Survey
-    fails Problem | E {
+pub fn survey<E>(
+  f: fn(Complex) -> Complex fails E,
+  box: Rectangle,
+  pace: Pace,
+  is_real: Bool = false,
+) -> Survey fails Problem | E {
   claim if succeeds { identical(result.box, box) }
   claim if fails Problem(problem) and box.has_area() {
     problem.place() is some(z) and box.has_on_boundary(z)
   }
 
+  if not (is_real and box.is_symmetric()) { return walk_round(f, box, pace) }
+
+  // Half a walk has to sample the real axis, where a formula such as (1 - e^-s) / s may give 0 / 0.
+  walk_half(f, box, pace) catch Problem.not_finite(_) {
+    walk_round(f, box, Pace { ..pace, fineness: pace.fineness * uneven_fineness })
+  }
+}
+
+fn walk_round<E>(f: fn(Complex) -> Complex fails E, box: Rectangle, pace: Pace) -> Survey
+    fails Problem | E {
   corners = box.corners()
   var walk = Walk.start(f, corners[3], box.longer_side(), pace)
   for side, corner in corners {
@@ -51,6 +68,20 @@ pub fn survey<E>(f: fn(Complex) -> Complex fails E, box: Rectangle, pace: Pace) 
   count = walk.turns()
   centroid = if count > 0 { walk.centroid() } else { box.center() }
   mean_step = 2 * (box.width() / walk.steps + box.height() / walk.steps)
+  Survey { box, count, centroid, mean_step }
+}
+
+// A real function's value turns as far round the lower half of a symmetric box as round the upper,
+// so this walks only the upper.
+fn walk_half<E>(f: fn(Complex) -> Complex fails E, box: Rectangle, pace: Pace) -> Survey
+    fails Problem | E {
+  var walk = Walk.start(f, Complex(box.right, 0.0), box.longer_side(), pace)
+  walk.go_to(f, Complex(box.right, box.top))
+  walk.go_to(f, Complex(box.left, box.top))
+  walk.go_to(f, Complex(box.left, 0.0))
+  count = whole_turns(2 * walk.angle)
+  centroid = if count > 0 { Complex(walk.centroid().re, 0.0) } else { box.center() }
+  mean_step = box.width() / walk.steps + box.height() / walk.steps
   Survey { box, count, centroid, mean_step }
 }
 

@@ -96,3 +96,56 @@ test "a real polynomial's roots are mirrored in any region, without leaving it" 
   expect found.unresolved == []
   expect_mirrored(found, roots.filter(root => region.contains(root)), 1e-6)
 }
+
+// A delay that's spread over time gives such a formula, and the right half plane has 0 on its side.
+test "a function that's 0 / 0 where the boundary meets the axis has its zeros found" {
+  region = Rectangle { left: 0.0, right: 30.0, bottom: -100.0, top: 100.0 }
+  plain = zeros.find(s => s + 30 * (1 - (-s).exp()) / s, region, 1e-12)
+  found = zeros.find(s => s + 30 * (1 - (-s).exp()) / s, region, 1e-10, is_real: true)
+  expect plain.zeros.size == 2 and found.unresolved == []
+  expect_mirrored(found, with_conjugates([plain.zeros[0].at]), 1e-10)
+}
+
+// So smooth a function is walked in even steps, which would land on the axis too.
+test "so does a smooth one, on either side" {
+  end = each(-1.0, 1.0)
+  roots = with_conjugates([Complex(-end / 2, 0.0), Complex(-end * 0.7, 0.5)])
+  found =
+    zeros.find(z => product(roots, z) * (z - end) / (z - end), square(1.0), 1e-10, is_real: true)
+  expect found.unresolved == []
+  expect_mirrored(found, roots, 1e-10)
+}
+
+// It fails with the very problem that makes a walk round half a box give way to a whole one.
+const out_of_calls = zeros.Problem.not_finite(Complex(9.0, 9.0))
+
+fn find_with_budget(budget: Int) -> Findings {
+  roots = with_conjugates([Complex(0.5, 0.0), Complex(-0.5, 0.7), Complex(0.2, 1.5)])
+  var calls = 0
+  zeros.find(
+    z => {
+      expect calls <= budget
+      calls += 1
+      if calls > budget { fail out_of_calls }
+      product(roots, z)
+    },
+    Rectangle { ..square(1.0), top: 2.0 },
+    1e-9,
+    F64.infinity(),
+    is_real: true,
+  )
+}
+
+test "the function's own failure ends the search, wherever that comes" {
+  for budget in 0..5000 by 7 {
+    found = find_with_budget(budget) catch problem {
+      expect problem == out_of_calls
+      continue
+    }
+
+    expect found.zeros.size == 4 and found.unresolved == []
+    return
+  }
+
+  expect false
+}

@@ -1,0 +1,67 @@
+// What it saves to say that a function is real.
+
+import zeros { Complex, Rectangle }
+
+data Cost { real_calls: Int, plain_calls: Int }
+
+// Expects this many pairs, and the same zeros whether or not the function is said to be real.
+fn cost_of(
+  f: fn(Complex) -> Complex,
+  region: Rectangle,
+  pairs: Int,
+  max_step: F64? = none,
+) -> Cost {
+  var real_calls = 0, plain_calls = 0
+  real = zeros.find(
+    z => {
+      real_calls += 1
+      f(z)
+    },
+    region,
+    1e-10,
+    max_step,
+    is_real: true,
+  )
+
+  plain = zeros.find(z => {
+    plain_calls += 1
+    f(z)
+  }, region, 1e-10, max_step)
+
+  expect real.count == plain.count and real.unresolved == [] and real.zeros.size == plain.zeros.size
+  for zero in plain.zeros {
+    expect real.zeros.any(other => {
+      (other.at - zero.at).abs() <= 2e-10 and other.multiplicity == zero.multiplicity
+    })
+  }
+
+  upper = real.zeros.filter(zero => zero.at.im > 0)
+  expect upper.count(zero => real.zeros.any(other => other.at == zero.at.conj())) == pairs
+  Cost { real_calls, plain_calls }
+}
+
+fn Cost.saves_a_third(self) -> Bool { 3 * @real_calls <= 2 * @plain_calls }
+
+const column = Rectangle { left: -8.0, right: 3.0, bottom: -1000.0, top: 1000.0 }
+
+test "159 pairs take at most 69,000 calls, and as many as ever without the promise" {
+  expect zeros.count(s => s + 2 * (-s).exp(), column) == 318
+  cost = cost_of(s => s + 2 * (-s).exp(), column, 159)
+  expect cost.real_calls <= 69_000 and cost.plain_calls == 104_528
+}
+
+test "a third is saved with a step limit, or in a lopsided region" {
+  (region, max_step) = each<(Rectangle, F64?)>(
+    (column, some(F64.infinity())),
+    (column, some(0.2)),
+    (Rectangle { ..column, top: 1010.0 }, none),
+    (Rectangle { ..column, bottom: -1200.0 }, none),
+  )
+
+  expect cost_of(s => s + 2 * (-s).exp(), region, 159, max_step).saves_a_third()
+}
+
+test "a third is saved for pairs round a circle" {
+  region = Rectangle { left: -1.2, right: 1.2, bottom: -1.2, top: 1.2 }
+  expect cost_of(z => z.powi(400) - 1, region, 199).saves_a_third()
+}
