@@ -78,8 +78,10 @@ internal spec fn Rectangle.is_tiled_by(self, low: Rectangle, high: Rectangle) ->
   side_by_side or stacked
 }
 
-// Its mirror image in the real axis.
-internal fn Rectangle.conj(self) -> Rectangle { Rectangle { ..self, bottom: -@top, top: -@bottom } }
+// Its mirror image in the real axis. Subtracting keeps a side on the axis from being negative zero.
+internal fn Rectangle.conj(self) -> Rectangle {
+  Rectangle { ..self, bottom: 0 - @top, top: 0 - @bottom }
+}
 
 // Whether the real axis runs through its inside.
 internal fn Rectangle.spans_axis(self) -> Bool { @bottom < 0 < @top }
@@ -87,9 +89,9 @@ internal fn Rectangle.spans_axis(self) -> Bool { @bottom < 0 < @top }
 // Whether it's its own mirror image.
 internal fn Rectangle.is_symmetric(self) -> Bool { @bottom == -@top }
 
-// Cuts a rectangle that spans the real axis so that the part on the axis is symmetric. Only a
-// symmetric one has a choice of lines. If that's cut into a middle and an upper part, the rest of
-// it is the upper part's mirror image.
+// Cuts a rectangle that spans the real axis so that any part that spans it is symmetric. A lopsided
+// one has just one line that does that. A tall symmetric one is cut along a line and its mirror
+// image, and this returns the middle and upper parts. The middle has no height if that's the axis.
 internal fn Rectangle.cut_symmetrically(self, share: F64) -> (Rectangle, Rectangle)? {
   if not @is_symmetric() {
     im = if @top > -@bottom { -@bottom } else { -@top }
@@ -97,8 +99,8 @@ internal fn Rectangle.cut_symmetrically(self, share: F64) -> (Rectangle, Rectang
   }
 
   if @width() >= @height() { return @cut(share) }
-  im = @top * share
-  if not (0 < im < @top) { return none }
+  im = (@bottom + @height() * share).abs()
+  if not (im < @top) { return none }
   (Rectangle { ..self, bottom: -im, top: im }, Rectangle { ..self, bottom: im })
 }
 

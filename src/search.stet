@@ -155,10 +155,11 @@ fn central_zero(counted: Survey, tolerance: F64, is_real: Bool) -> Zero? {
 
 // Where to report a box's zeros, if they seem to be at `near`. A real function's zeros in a
 // symmetric box can only be together on the axis. In a lopsided one they may be on it or off it, so
-// that has to be split first.
+// that has to be split first. A box that only touches the axis has no real zero.
 fn place(near: Complex, box: Rectangle, is_real: Bool) -> Complex? {
-  if not (is_real and box.spans_axis()) { return near }
-  if box.is_symmetric() { Complex(near.re, 0.0) } else { none }
+  if not is_real { return near }
+  if box.is_symmetric() { return Complex(near.re, 0.0) }
+  if box.spans_axis() or near.im == 0 { none } else { near }
 }
 
 // Reports a box's zeros as one at `at`, if that's near enough to them wherever in the box they are.

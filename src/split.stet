@@ -42,7 +42,7 @@ pub Reason is Shown {
 pub type Split =
   | parts(Survey, Survey)
   // The middle and the upper part of a real function's symmetric box. The lower part is the upper
-  // one's mirror image, so it has the same count.
+  // one's mirror image, so it has the same count. The middle is empty if the line is the axis.
   | folded(Survey, Survey)
   | refused(Reason)
 
@@ -85,7 +85,12 @@ pub fn split<E>(
 
     // The parts share no samples with each other or with the parent. If they did, their counts
     // would add up however wrong they were.
-    low = survey(f, low_box, pace, is_real) catch Problem(_) { continue }
+    low = if low_box.bottom == low_box.top {
+      Survey { ..parent, box: low_box, count: 0 }
+    } else {
+      survey(f, low_box, pace, is_real) catch Problem(_) { continue }
+    }
+
     high = survey(f, high_box, pace, is_real) catch Problem(_) { continue }
     is_folded = low_box.bottom > parent.box.bottom
     mirrored_count = if is_folded { high.count } else { 0 }

@@ -112,3 +112,13 @@ test "its tall symmetric box is folded, if the upper part counted twice makes up
   expect split(z => z * (z * z + 9), miscounted, any_step, is_real: true)
     == :refused(:counts_disagree)
 }
+
+test "it's folded along the axis itself, unless a zero is on or near that" {
+  tall = Rectangle { ..square, bottom: -4.0, top: 4.0 }
+  (height, is_clear_of_axis) = each((1.0, true), (1e-3, false), (0.0, false))
+  parent = survey(z => z * z + height * height, tall, any_step)
+  expect split(z => z * z + height * height, parent, any_step, is_real: true)
+      is :folded(middle, upper)
+    and (upper.box.bottom == 0) == is_clear_of_axis
+    and (middle.count, upper.count) == if is_clear_of_axis { (0, 1) } else { (2, 0) }
+}

@@ -24,7 +24,7 @@ const starting_steps = 7
 const starting_growth = 8.0
 const usual_growth = 1.5
 
-// However flat the function looks, a line gets at least this many steps.
+// However flat the function looks, a line gets at least this many steps, and half of one gets half.
 pub const steps_per_line = 8.0
 
 // Where rounding makes a function jump by just under the limits, the steps shrink to the gaps
@@ -115,14 +115,19 @@ pub fn Walk.start<E>(f: fn(Complex) -> Complex fails E, at: Complex, size: F64, 
 }
 
 // Walks on to `end`, in a straight line.
-pub fn Walk.go_to<E>(edit self, f: fn(Complex) -> Complex fails E, end: Complex) fails Problem | E {
+pub fn Walk.go_to<E>(
+  edit self,
+  f: fn(Complex) -> Complex fails E,
+  end: Complex,
+  fewest_steps: F64 = steps_per_line,
+) fails Problem | E {
   claim if succeeds { @at == end }
   claim if fails Problem(problem) {
     problem.place() is some(z)
       and (identical(z, old @at) or Rectangle.between(old @at, end).contains(z))
   }
 
-  longest = min((end - @at).abs() / steps_per_line, @pace.max_step) / @pace.fineness
+  longest = min((end - @at).abs() / fewest_steps, @pace.max_step) / @pace.fineness
   var previous: Step? = none
 
   // A step never passes the point that was last refused. Otherwise a walk could pick its way

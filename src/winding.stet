@@ -76,9 +76,9 @@ fn walk_round<E>(f: fn(Complex) -> Complex fails E, box: Rectangle, pace: Pace) 
 fn walk_half<E>(f: fn(Complex) -> Complex fails E, box: Rectangle, pace: Pace) -> Survey
     fails Problem | E {
   var walk = Walk.start(f, Complex(box.right, 0.0), box.longer_side(), pace)
-  walk.go_to(f, Complex(box.right, box.top))
+  walk.go_to(f, Complex(box.right, box.top), steps_per_line / 2)
   walk.go_to(f, Complex(box.left, box.top))
-  walk.go_to(f, Complex(box.left, 0.0))
+  walk.go_to(f, Complex(box.left, 0.0), steps_per_line / 2)
   count = whole_turns(2 * walk.angle)
   centroid = if count > 0 { Complex(walk.centroid().re, 0.0) } else { box.center() }
   mean_step = box.width() / walk.steps + box.height() / walk.steps

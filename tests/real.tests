@@ -149,3 +149,13 @@ test "the function's own failure ends the search, wherever that comes" {
 
   expect false
 }
+
+// Polishing may stop anywhere in a box that's as small as the tolerance, even on the axis.
+test "a zero just above a side that's on the axis isn't taken for a real one" {
+  roots = with_conjugates([Complex(0.3, F64(10).powi(-each(1..12))), Complex(0.31, 0.2)])
+  region = each(Rectangle { ..square(1.0), bottom: 0.0 }, Rectangle { ..square(1.0), top: 0.0 })
+  tolerance = each(10.0, 0.5, 1e-3)
+  found = zeros.find(z => product(roots, z), region, tolerance, is_real: true)
+  expect found.unresolved == []
+  expect_mirrored(found, roots.filter(root => region.contains(root)), tolerance)
+}

@@ -65,3 +65,16 @@ test "a third is saved for pairs round a circle" {
   region = Rectangle { left: -1.2, right: 1.2, bottom: -1.2, top: 1.2 }
   expect cost_of(z => z.powi(400) - 1, region, 199).saves_a_third()
 }
+
+// Each pair is at a multiple of pi, and about `height` from the axis. Such pairs share their boxes
+// until the last cut.
+test "a third is saved for a row of pairs along the axis, however near it they are" {
+  (height, reach) = each((1.0, 2.0), (0.1, 0.3), (0.1, 1.0), (1e-3, 3e-3), (1e-5, 1.0))
+  region = Rectangle { left: -1.0, right: 627.0, bottom: -reach, top: reach }
+  expect cost_of(z => z.sin().powi(2) + height * height, region, 200).saves_a_third()
+}
+
+test "a third is saved with real zeros between the pairs" {
+  region = Rectangle { left: -1.0, right: 1255.0, bottom: -3.0, top: 3.0 }
+  expect cost_of(z => (z.cos() - 2) * (z / 2).cos(), region, 200).saves_a_third()
+}
