@@ -91,7 +91,8 @@ pub fn search<E>(
       continue
     }
 
-    match split(f, next, region_pace, is_real) {
+    is_at_end = next.box.left == whole.box.left or next.box.right == whole.box.right
+    match split(f, next, region_pace, is_real, is_at_end) {
       :parts(low, high) => {
         proof tiles_share_cells(next.box, low.box, high.box)
         proof has_a_cell(low.box)

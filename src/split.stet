@@ -46,12 +46,14 @@ pub type Split =
   | folded(Survey, Survey)
   | refused(Reason)
 
-// For a real function, a part that spans the real axis is always symmetric about it.
+// For a real function, a part that spans the real axis is always symmetric about it. `is_at_end`
+// says that the box reaches the region's left or right side.
 pub fn split<E>(
   f: fn(Complex) -> Complex fails E,
   parent: Survey,
   region_pace: Pace,
   is_real: Bool = false,
+  is_at_end: Bool = false,
 ) -> Split fails E {
   claim if succeeds and result is :parts(low, high) {
     low.count + high.count == parent.count
@@ -76,6 +78,12 @@ pub fn split<E>(
   for moves, share in line_shares {
     cut = if is_on_axis { parent.box.cut_symmetrically(share) } else { parent.box.cut(share) }
     (low_box, high_box) = cut else continue
+
+    // Poles just outside can hide two real zeros from a walk along the axis. They'd pass for a
+    // pair, and the counts would still add up.
+    is_along_axis = low_box.bottom == low_box.top
+    if is_along_axis and is_at_end { continue }
+
     from = Complex(high_box.left, high_box.bottom)
     across = Complex(low_box.right, low_box.top) - from
     to = parent.box.nearest(from + across * Complex(1.0, lean))
@@ -85,7 +93,7 @@ pub fn split<E>(
 
     // The parts share no samples with each other or with the parent. If they did, their counts
     // would add up however wrong they were.
-    low = if low_box.bottom == low_box.top {
+    low = if is_along_axis {
       Survey { ..parent, box: low_box, count: 0 }
     } else {
       survey(f, low_box, pace, is_real) catch Problem(_) { continue }

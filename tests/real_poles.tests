@@ -1,0 +1,64 @@
+// A real function's zeros beside poles just outside the region.
+
+import random
+import zeros { Complex, Rectangle }
+import ./helpers { expect_mirrored, product, square, with_conjugates }
+
+fn expect_found(region: Rectangle, roots: [Complex], poles: [Complex], tolerance: F64) {
+  found = zeros.find(z => product(roots, z) / product(poles, z), region, tolerance, is_real: true)
+  expect found.unresolved == []
+  expect_mirrored(found, roots.filter(root => region.contains(root)), tolerance)
+}
+
+// A fold along the axis once stepped over both, and left each on the side of an unresolved box.
+test "two real zeros beside two real poles aren't taken for a pair" {
+  side = each(1.0, -1.0)
+  (top, roots, poles) = each(
+    (0.874, [0.999_711, 0.999_120_5], [1.001_080_5, 1.000_49]),
+    (0.7637, [0.999_864_15, 0.999_811_86], [1.000_095_2, 1.000_663_5]),
+  )
+
+  expect_found(
+    Rectangle { ..square(1.0), bottom: -top, top },
+    roots.map(re => Complex(re * side, 0.0)),
+    poles.map(re => Complex(re * side, 0.0)),
+    1e-9,
+  )
+}
+
+// The region's longer side is 2. Up to three poles are crowded where a side meets the axis, or one
+// pair of them is anywhere along the sides. Each has a zero at least 1/10,000 of that from them
+// all.
+fn search_beside_poles(edit rng: random.Rng) {
+  top = 0.1 + 0.9 * rng.float()
+  region = Rectangle { ..square(1.0), top, bottom: -top * [1.0, rng.float()][rng.below(2)] }
+  side = [1.0, -1.0][rng.below(2)]
+  heights = match rng.below(5) {
+    0 => [0.0, 0.0].list()
+    1 => [0.0, 0.0, 0.0].list()
+    2 => [0.0, 6e-4 * rng.float()].list()
+    3 => [0.0].list()
+    else => [top * rng.float().powi(3)].list()
+  }
+
+  var roots = List<Complex>(), poles = List<Complex>()
+  for height in heights {
+    gap = 2e-4 * F64(20).pow(rng.float())
+    depth = gap * (0.001 + 0.998 * rng.float())
+    roots.push(Complex(side * (1 - depth), height))
+    poles.push(Complex(side * (1 - depth + gap), height))
+  }
+
+  if roots.any(root => poles.any(pole => (root - pole).abs() < 2e-4)) { return }
+  for _ in 0..rng.below(3) {
+    roots.push(Complex(1.9 * rng.float() - 0.95, F64(rng.below(2)) * rng.float()))
+  }
+
+  tolerance = F64(10).pow(-1 - 10 * rng.float())
+  expect_found(region, with_conjugates(roots), with_conjugates(poles), tolerance)
+}
+
+test "poles outside don't hide a real function's zeros, on the axis or off it" (seed: u64) {
+  var rng = random.new(seed)
+  for _ in 0..3 { search_beside_poles(edit rng) }
+}
