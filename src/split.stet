@@ -73,11 +73,12 @@ pub fn split<E>(
   is_on_axis = is_real and parent.box.spans_axis()
 
   // A lopsided region's line can't be moved. But it's the mirror image of a side, and so is as
-  // clear of the zeros as that is.
+  // clear of the zeros as that is. Each new try takes other steps along it.
   is_fixed = is_on_axis and not parent.box.is_symmetric()
   for moves, share in line_shares {
     cut = if is_on_axis { parent.box.cut_symmetrically(share) } else { parent.box.cut(share) }
     (low_box, high_box) = cut else continue
+    if is_fixed and moves > 0 { pace = pace.uneven() }
 
     // Poles just outside can hide two real zeros from a walk along the axis. They'd pass for a
     // pair, and the counts would still add up.

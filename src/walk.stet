@@ -60,6 +60,9 @@ pub data Pace {
   min_step: F64 = 0.0,
 }
 
+// A little finer, so that steps which divided a line evenly now pass over the points that they hit.
+pub fn Pace.uneven(self) -> Pace { Pace { ..self, fineness: @fineness * 1.137 } }
+
 // Only the floats themselves can force a step that's longer than `max_step` or `pair_gap`.
 fn Pace.shortest_step(self, at: Complex) -> F64 {
   spacing = at.float_spacing()

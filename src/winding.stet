@@ -18,9 +18,6 @@ pub const pair_gap_share = 1.0 / 10_000.0
 // pairs this many times wider. It still sees a lone pair, which spares a third and costlier count.
 const first_gap_factor = 5.0
 
-// A walk that's this much finer doesn't divide a side evenly, and so steps over its midpoint.
-const uneven_fineness = 1.137
-
 // What a walk round a box found.
 pub data Survey {
   box: Rectangle,
@@ -50,9 +47,7 @@ pub fn survey<E>(
   if not (is_real and box.is_symmetric()) { return walk_round(f, box, pace) }
 
   // Half a walk has to sample the real axis, where a formula such as (1 - e^-s) / s may give 0 / 0.
-  walk_half(f, box, pace) catch Problem.not_finite(_) {
-    walk_round(f, box, Pace { ..pace, fineness: pace.fineness * uneven_fineness })
-  }
+  walk_half(f, box, pace) catch Problem.not_finite(_) { walk_round(f, box, pace.uneven()) }
 }
 
 fn walk_round<E>(f: fn(Complex) -> Complex fails E, box: Rectangle, pace: Pace) -> Survey

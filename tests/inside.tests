@@ -13,6 +13,7 @@ fn watched_find(
   region: Rectangle,
   tolerance: F64,
   budget: Int = 200_000,
+  is_real: Bool = false,
 ) -> Findings {
   var calls = 0
   zeros.find(z => {
@@ -21,7 +22,7 @@ fn watched_find(
     calls += 1
     if calls > budget { fail OutOfCalls {} }
     f(z)
-  }, region, tolerance)
+  }, region, tolerance, is_real: is_real)
 }
 
 // A point this far inside a side or a corner of the square that reaches to 1.
@@ -101,7 +102,7 @@ const wild_numbers = [0.0, 5e-324, 1e-300, 1.0, -1.0, 1e300, -1.7e308, F64.infin
 fn draw_wild(edit rng: random.Rng) -> F64 { wild_numbers[rng.below(wild_numbers.size)] }
 
 // Only the calls are judged, since such a function has no right answer.
-fn search_wild_function(edit rng: random.Rng) {
+fn search_wild_function(edit rng: random.Rng, is_real: Bool = false) {
   (left, right) = spans[rng.below(spans.size)]
   (bottom, top) = if rng.below(2) == 0 { (left, right) } else { spans[rng.below(spans.size)] }
   region = Rectangle { left, right, bottom, top }
@@ -121,6 +122,7 @@ fn search_wild_function(edit rng: random.Rng) {
     region,
     max(size * F64(10).powi(-rng.below(18)), 5e-324),
     20_000,
+    is_real,
   ) catch _ {
     return
   }
@@ -129,6 +131,11 @@ fn search_wild_function(edit rng: random.Rng) {
 test "a function that goes wild off the boundary is only called in the region" (seed: u64) {
   var rng = random.new(seed)
   for _ in 0..10 { search_wild_function(edit rng) }
+}
+
+test "so is one that's said to be real, though it isn't" (seed: u64) {
+  var rng = random.new(seed)
+  for _ in 0..10 { search_wild_function(edit rng, is_real: true) }
 }
 
 // Polishing takes a step whose length overflows, to a value so much smaller that their ratio is 0.

@@ -2,7 +2,7 @@
 
 import random
 import zeros { Complex, Rectangle }
-import ./helpers { expect_accounted_for }
+import ./helpers { expect_accounted_for, expect_mirrored, with_conjugates }
 
 // Each has a zero at the origin that's repeated this often, and is worked out by cancellation.
 table Cancelling | multiplicity: Int {
@@ -25,13 +25,14 @@ fn find_within_budget(
   f: fn(Complex) -> Complex,
   region: Rectangle,
   tolerance: F64,
+  is_real: Bool = false,
 ) -> zeros.Findings {
   var calls = 0
   zeros.find(z => {
     calls += 1
     if calls > 30_000 { fail TooManyCalls {} }
     f(z)
-  }, region, tolerance)
+  }, region, tolerance, is_real: is_real)
 }
 
 fn search(f: Cancelling, left: F64, bottom: F64, tolerance: F64) -> zeros.Findings {
@@ -139,5 +140,33 @@ test "a blurred zero is kept whole, however near it a line is first tried" (seed
     }
 
     expect_accounted_for(find_within_budget(z => horner(terms, z), region, 1e-9), roots, 1e-9)
+  }
+}
+
+test "a real function's blurred zero is exactly real or given up, and never passes for a pair" (
+  f: Cancelling,
+  left: Thousandths,
+  bottom: Thousandths,
+  digits: Digits,
+) {
+  tolerance = F64(10).powi(-digits)
+  region = Rectangle { left: -F64(left) / 1000, right: 1.0, bottom: -F64(bottom) / 1000, top: 1.0 }
+  found = find_within_budget(z => f.value(z), region, tolerance, is_real: true)
+  expect_mirrored(found, List.filled(f.multiplicity, Complex(0.0, 0.0)), tolerance)
+  if digits * f.multiplicity <= 12 { expect found.unresolved == [] }
+}
+
+test "a multiplied-out real polynomial's repeated zeros are mirrored or given up" (seed: u64) {
+  var rng = random.new(seed)
+  for _ in 0..5 {
+    repeated = draw_eighths(edit rng) + Complex(0.0, F64(rng.below(3)) / 2)
+    roots =
+      with_conjugates(List.filled(2 + rng.below(2), repeated) + [draw_eighths(edit rng)].list())
+    terms = coefficients(roots)
+    top = 1.1 + rng.float()
+    region = Rectangle { left: -2.0, right: 1.1 + rng.float(), bottom: -top, top }
+    tolerance = F64(10).pow(-7 - 3 * rng.float())
+    found = find_within_budget(z => horner(terms, z), region, tolerance, is_real: true)
+    expect_mirrored(found, roots, tolerance)
   }
 }
