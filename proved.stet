@@ -18,11 +18,16 @@ pub fn count_for_any_function(region: Rectangle, max_step: F64?) -> Int {
   zeros.count(z => AnyFunction.value(z) else fail Failed {}, region, max_step)
 }
 
-pub fn find_for_any_function(region: Rectangle, tolerance: F64, max_step: F64?) -> Findings {
+pub fn find_for_any_function(
+  region: Rectangle,
+  tolerance: F64,
+  max_step: F64?,
+  is_real: Bool,
+) -> Findings {
   claim before AnyFunction.value(z) { region.contains(z) }
   claim never panics
 
-  zeros.find(z => AnyFunction.value(z) else fail Failed {}, region, tolerance, max_step)
+  zeros.find(z => AnyFunction.value(z) else fail Failed {}, region, tolerance, max_step, is_real)
 }
 
 // A sweep keeps to its range too, and only fails with a problem before the function is called.

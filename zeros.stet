@@ -71,7 +71,12 @@ pub fn find<E>(
 
   claim (fails :bad_tolerance) == not (0 < tolerance < F64.infinity())
   claim if succeeds { result.adds_up() }
-  claim if succeeds { result.was_all_counted() }
+  claim if succeeds and not is_real { result.was_all_counted() }
+  claim if succeeds { result.was_all_counted_or_mirrored() }
+  claim if succeeds and is_real {
+    result.has_exact_real_zeros() and result.has_exact_pairs(region)
+  }
+
   claim if succeeds { result.is_in(region) and result.is_precise(tolerance) }
   claim if succeeds { result.has_no_overlap() }
   claim if succeeds { result.is_in_order() }

@@ -3,12 +3,29 @@
 import ./complex { Complex }
 import ./rectangle { Rectangle }
 import ./split { Reason }
-import ./winding { was_counted }
+import ./winding { mirrors_counted, was_counted }
 
 // Exactly `multiplicity` zeros were counted in `box`, all of which is within the tolerance of `at`.
 pub data Zero { at: Complex, multiplicity: Int, box: Rectangle }
 
 internal fn Zero.conj(self) -> Zero { Zero { ..self, at: @at.conj(), box: @box.conj() } }
+
+internal proof fn conj_is_as_precise(zero: Zero, tolerance: F64) {
+  require zero.is_precise(tolerance)
+  claim zero.conj().is_precise(tolerance)
+
+  negating_swaps(zero.at.im, zero.box.top)
+  negating_swaps(zero.box.bottom, zero.at.im)
+}
+
+proof fn negating_swaps(a: F64, b: F64) {
+  claim identical((-a) - (-b), b - a)
+
+  prove identical(-(-b), b)
+  prove identical((-a) - (-b), (-a) + -(-b))
+  prove identical((-a) + b, b + (-a))
+  prove identical(b + (-a), b - a)
+}
 
 // A box whose zeros were counted, but couldn't be located to within the tolerance.
 pub data Unresolved { box: Rectangle, count: Int, reason: Reason }
@@ -36,6 +53,38 @@ pub spec fn Findings.was_all_counted(self) -> Bool {
     and (every rest in @unresolved { was_counted(rest.box, rest.count) })
 }
 
+// The same, except that a box may be the mirror image of one that was walked round.
+pub spec fn Findings.was_all_counted_or_mirrored(self) -> Bool {
+  (every zero in @zeros {
+    was_counted(zero.box, zero.multiplicity) or mirrors_counted(zero.box, zero.multiplicity)
+  })
+    and (every rest in @unresolved {
+      was_counted(rest.box, rest.count) or mirrors_counted(rest.box, rest.count)
+    })
+}
+
+pub spec fn Findings.has_exact_real_zeros(self) -> Bool {
+  every zero in @zeros { zero.is_real_just_on_axis() }
+}
+
+// Its imaginary part is positive zero if the real axis runs through its box, and otherwise isn't 0.
+internal spec fn Zero.is_real_just_on_axis(self) -> Bool {
+  if @box.bottom < 0 < @box.top { identical(@at.im, 0.0) } else { @at.im != 0 }
+}
+
+pub spec fn Findings.has_exact_pairs(self, region: Rectangle) -> Bool {
+  every zero in @zeros { zero.has_conjugate_in(@zeros, region) }
+}
+
+// Its exact mirror image is listed too, unless that's as high or low as the region's sides.
+internal spec fn Zero.has_conjugate_in(self, zeros: [Zero], region: Rectangle) -> Bool {
+  not (region.bottom < -@at.im < region.top) or any other in zeros {
+    identical(other.at.re, @at.re)
+      and other.at.im == -@at.im
+      and other.multiplicity == @multiplicity
+  }
+}
+
 pub spec fn Findings.is_in(self, region: Rectangle) -> Bool {
   (every zero in @zeros { region.encloses(zero.box) and region.contains(zero.at) })
     and (every rest in @unresolved { region.encloses(rest.box) })
@@ -48,7 +97,9 @@ pub spec fn Findings.is_precise(self, tolerance: F64) -> Bool {
 // The zero is in its box, and no corner of that is further away than the tolerance.
 internal spec fn Zero.is_precise(self, tolerance: F64) -> Bool {
   @box.contains(@at) and every re in [@box.left, @box.right] {
-    every im in [@box.bottom, @box.top] { (re - @at.re).hypot(im - @at.im) <= tolerance }
+    every height in [@at.im - @box.bottom, @box.top - @at.im] {
+      (re - @at.re).hypot(height) <= tolerance
+    }
   }
 }
 

@@ -78,10 +78,8 @@ internal spec fn Rectangle.is_tiled_by(self, low: Rectangle, high: Rectangle) ->
   side_by_side or stacked
 }
 
-// Its mirror image in the real axis. Subtracting keeps a side on the axis from being negative zero.
-internal fn Rectangle.conj(self) -> Rectangle {
-  Rectangle { ..self, bottom: 0 - @top, top: 0 - @bottom }
-}
+// Its mirror image in the real axis.
+internal fn Rectangle.conj(self) -> Rectangle { Rectangle { ..self, bottom: -@top, top: -@bottom } }
 
 // Whether the real axis runs through its inside.
 internal fn Rectangle.spans_axis(self) -> Bool { @bottom < 0 < @top }
@@ -93,6 +91,16 @@ internal fn Rectangle.is_symmetric(self) -> Bool { @bottom == -@top }
 // one has just one line that does that. A tall symmetric one is cut along a line and its mirror
 // image, and this returns the middle and upper parts. The middle has no height if that's the axis.
 internal fn Rectangle.cut_symmetrically(self, share: F64) -> (Rectangle, Rectangle)? {
+  proved require @spans_axis()
+
+  claim if result is some((low, high)) {
+    if low.bottom > @bottom {
+      @is_folded_into(low, high)
+    } else {
+      @is_tiled_by(low, high) and @is_cut_symmetrically(low, high)
+    }
+  }
+
   if not @is_symmetric() {
     im = if @top > -@bottom { -@bottom } else { -@top }
     return (Rectangle { ..self, top: im }, Rectangle { ..self, bottom: im })
@@ -104,9 +112,27 @@ internal fn Rectangle.cut_symmetrically(self, share: F64) -> (Rectangle, Rectang
   (Rectangle { ..self, bottom: -im, top: im }, Rectangle { ..self, bottom: im })
 }
 
+// Whether a symmetric rectangle is made up of these two and the upper one's mirror image.
+internal spec fn Rectangle.is_folded_into(self, middle: Rectangle, upper: Rectangle) -> Bool {
+  @is_symmetric()
+    and 0 <= upper.bottom < @top
+    and identical(middle, Rectangle { ..self, bottom: -upper.bottom, top: upper.bottom })
+    and identical(upper, Rectangle { ..self, bottom: upper.bottom })
+}
+
+internal spec fn Rectangle.is_cut_symmetrically(self, low: Rectangle, high: Rectangle) -> Bool {
+  (low.is_symmetric() or @has_in_excess(low)) and (high.is_symmetric() or @has_in_excess(high))
+}
+
+// Whether a part is on one side of the real axis, with its mirror image beyond this rectangle.
+internal spec fn Rectangle.has_in_excess(self, part: Rectangle) -> Bool {
+  (part.bottom >= 0 and part.bottom >= -@bottom) or (part.top <= 0 and part.top <= -@top)
+}
+
 // Whether every point of the rectangle is within `distance` of z.
 internal fn Rectangle.is_within(self, distance: F64, z: Complex) -> Bool {
-  @corners().all(corner => (corner - z).abs() <= distance)
+  heights = [z.im - @bottom, @top - z.im]
+  [@left, @right].all(re => heights.all(height => (re - z.re).hypot(height) <= distance))
 }
 
 // The point of the rectangle that's nearest to z. It's in the rectangle even if z is NaN, which
@@ -124,6 +150,7 @@ internal fn Rectangle.nearest(self, z: Complex) -> Complex {
 // The part of the rectangle that's at most `reach` from z along each axis.
 internal fn Rectangle.around(self, z: Complex, reach: F64) -> Rectangle {
   claim if @has_area() and result.has_area() { @encloses(result) }
+  claim if @is_symmetric() and z.im == 0 and result.has_area() { result.is_symmetric() }
 
   low = @nearest(z - Complex(reach, reach))
   high = @nearest(z + Complex(reach, reach))
@@ -143,6 +170,11 @@ internal proof fn has_a_cell(box: Rectangle) {
 internal proof fn tiles_share_cells(box: Rectangle, low: Rectangle, high: Rectangle) {
   require box.has_area(), box.is_tiled_by(low, high)
   claim low.cells() + high.cells() == box.cells()
+}
+
+internal proof fn fold_leaves_cells(box: Rectangle, middle: Rectangle, upper: Rectangle) {
+  require box.has_area(), box.is_folded_into(middle, upper)
+  claim middle.cells() >= 0 and middle.cells() + upper.cells() < box.cells()
 }
 
 // Numbers the floats in order. The two zeros are equal, so they get the same number.

@@ -4,13 +4,13 @@
 // symmetric, and of two that mirror each other, only the upper is searched.
 
 import ./complex { Complex }
-import ./findings { Findings, Unresolved, Zero, boxes_round }
+import ./findings { Findings, Unresolved, Zero, boxes_round, conj_is_as_precise }
 import ./polish { polish }
 import ./problem { Problem }
-import ./rectangle { Rectangle, has_a_cell, tiles_share_cells }
+import ./rectangle { Rectangle, fold_leaves_cells, has_a_cell, tiles_share_cells }
 import ./split { split }
 import ./walk { Pace }
-import ./winding { Survey, inner_pace, survey, was_counted }
+import ./winding { Survey, inner_pace, mirrors_counted, survey, was_counted }
 
 // A box that's still to be searched. It's worth polishing if it has one zero, or if the split that
 // made it left all the zeros together, as every split does to a repeated one.
@@ -25,6 +25,27 @@ fn Task.of(part: Survey, parent: Survey, is_mirrored: Bool) -> Task {
 // How many boxes it would lead to, itself included, if it were split down to single cells.
 spec fn Task.most_boxes(self) -> Int { 2 * @survey.box.cells() - 1 }
 
+// How many zeros it stands for.
+spec fn Task.total(self) -> Int {
+  if @is_mirrored { 2 * @survey.count } else { @survey.count }
+}
+
+// How many of the boxes that it stands for have z inside.
+spec fn Task.boxes_round(self, z: Complex) -> Int {
+  Int(@survey.box.surrounds(z)) + Int(@is_mirrored and @survey.box.conj().surrounds(z))
+}
+
+// A mirrored box is above the axis, with its image in the region. A real function's other boxes
+// hold their own zeros' conjugates, or have them outside the region.
+spec fn Task.keeps_pairs(self, region: Rectangle, is_real: Bool) -> Bool {
+  box = @survey.box
+  if @is_mirrored {
+    return is_real and box.bottom >= 0 and region.encloses(box.conj())
+  }
+
+  not is_real or identical(box, region) or box.is_symmetric() or region.has_in_excess(box)
+}
+
 pub fn search<E>(
   f: fn(Complex) -> Complex fails E,
   whole: Survey,
@@ -38,14 +59,16 @@ pub fn search<E>(
   claim if succeeds { result.is_in(whole.box) and result.is_precise(tolerance) }
   claim if succeeds { result.has_no_overlap() }
   claim if succeeds { result.is_in_order() }
+  claim if succeeds and is_real { result.has_exact_real_zeros() }
+  claim if succeeds and is_real { result.has_exact_pairs(whole.box) }
 
   // The whole region was counted before this call.
   claim if succeeds {
-    every zero in result.zeros { is_vouched_for(zero.box, zero.multiplicity, whole) }
+    every zero in result.zeros { may_be_reported(zero.box, zero.multiplicity, whole, is_real) }
   }
 
   claim if succeeds {
-    every rest in result.unresolved { is_vouched_for(rest.box, rest.count, whole) }
+    every rest in result.unresolved { may_be_reported(rest.box, rest.count, whole, is_real) }
   }
 
   proof has_a_cell(whole.box)
@@ -54,7 +77,7 @@ pub fn search<E>(
   while pending.pop() is some(task) {
     invariant zeros.sum(zero => zero.multiplicity)
         + unresolved.sum(rest => rest.count)
-        + pending.sum(each => each.survey.count)
+        + pending.sum(each => each.total())
       == whole.count
     invariant every each in pending {
       each.survey.count >= 0 and each.survey.box.has_area() and whole.box.encloses(each.survey.box)
@@ -66,12 +89,21 @@ pub fn search<E>(
 
     invariant every rest in unresolved { rest.count >= 1 and whole.box.encloses(rest.box) }
     invariant every z: Complex {
-      boxes_round(z, zeros, unresolved) + pending.count(each => each.survey.box.surrounds(z)) <= 1
+      boxes_round(z, zeros, unresolved) + pending.sum(each => each.boxes_round(z)) <= 1
     }
 
     invariant every each in pending { is_vouched_for(each.survey.box, each.survey.count, whole) }
-    invariant every zero in zeros { is_vouched_for(zero.box, zero.multiplicity, whole) }
-    invariant every rest in unresolved { is_vouched_for(rest.box, rest.count, whole) }
+    invariant every zero in zeros { may_be_reported(zero.box, zero.multiplicity, whole, is_real) }
+    invariant every rest in unresolved { may_be_reported(rest.box, rest.count, whole, is_real) }
+
+    invariant every each in pending { each.keeps_pairs(whole.box, is_real) }
+    invariant if is_real {
+      every zero in zeros { zero.is_real_just_on_axis() }
+    }
+
+    invariant if is_real {
+      every zero in zeros { zero.has_conjugate_in(zeros, whole.box) }
+    }
 
     invariant every each in pending { each.most_boxes() >= 1 }
     decreases pending.sum(each => each.most_boxes())
@@ -86,6 +118,7 @@ pub fn search<E>(
     }
 
     if (polished else central_zero(next, tolerance, is_real)) is some(zero) {
+      proof conj_is_as_precise(zero, tolerance)
       zeros.push(zero)
       if task.is_mirrored { zeros.push(zero.conj()) }
       continue
@@ -104,8 +137,13 @@ pub fn search<E>(
         pending.push(low_task)
       }
       :folded(middle, upper) => {
+        proof fold_leaves_cells(next.box, middle.box, upper.box)
+        proof has_a_cell(upper.box)
         pending.push(Task.of(upper, next, true))
-        pending.push(Task.of(middle, next, false))
+        if middle.count > 0 {
+          proof has_a_cell(middle.box)
+          pending.push(Task.of(middle, next, false))
+        }
       }
       :refused(reason) => {
         rest = Unresolved { box: next.box, count: next.count, reason }
@@ -115,6 +153,7 @@ pub fn search<E>(
     }
   }
 
+  prove every z: Complex { boxes_round(z, zeros, unresolved) <= 1 }
   zeros.sort_by(zero => (zero.at.re, zero.at.im))
   Findings { count: whole.count, zeros, unresolved }
 }
@@ -122,6 +161,10 @@ pub fn search<E>(
 // Whether this count is the whole region's, or a walk round this box has come to it since.
 spec fn is_vouched_for(box: Rectangle, count: Int, whole: Survey) -> Bool {
   (identical(box, whole.box) and count == whole.count) or was_counted(box, count)
+}
+
+spec fn may_be_reported(box: Rectangle, count: Int, whole: Survey, is_real: Bool) -> Bool {
+  is_vouched_for(box, count, whole) or (is_real and mirrors_counted(box, count))
 }
 
 // Polishes a box's zeros to one point, and confirms it by finding them all in a small box round it.
@@ -139,6 +182,7 @@ fn polished_zero<E>(
   }
 
   claim if succeeds and result is some(zero) { was_counted(zero.box, zero.multiplicity) }
+  claim if succeeds and result is some(zero) and is_real { is_placed(zero, outer.box) }
 
   at = try place(try polish(f, outer, tolerance), outer.box, is_real)
 
@@ -161,6 +205,10 @@ fn place(near: Complex, box: Rectangle, is_real: Bool) -> Complex? {
   if not is_real { return near }
   if box.is_symmetric() { return Complex(near.re, 0.0) }
   if box.spans_axis() or near.im == 0 { none } else { near }
+}
+
+spec fn is_placed(zero: Zero, outer: Rectangle) -> Bool {
+  zero.is_real_just_on_axis() and (zero.at.im == 0 or not outer.spans_axis())
 }
 
 // Reports a box's zeros as one at `at`, if that's near enough to them wherever in the box they are.

@@ -55,11 +55,34 @@ pub fn split<E>(
   is_real: Bool = false,
   is_at_end: Bool = false,
 ) -> Split fails E {
+  proved require parent.box.has_area()
+
   claim if succeeds and result is :parts(low, high) {
     low.count + high.count == parent.count
       and low.count >= 0
       and high.count >= 0
       and parent.box.is_tiled_by(low.box, high.box)
+  }
+
+  claim if succeeds and result is :parts(low, high) and is_real and parent.box.spans_axis() {
+    parent.box.is_cut_symmetrically(low.box, high.box)
+  }
+
+  claim if succeeds and result is :folded(middle, upper) {
+    is_real
+      and middle.count + 2 * upper.count == parent.count
+      and middle.count >= 0
+      and upper.count >= 0
+      and parent.box.is_folded_into(middle.box, upper.box)
+  }
+
+  claim if succeeds and result is :folded(middle, upper) {
+    was_counted(upper.box, upper.count)
+      and if upper.box.bottom == 0 {
+        middle.count == 0
+      } else {
+        was_counted(middle.box, middle.count)
+      }
   }
 
   // Neither count is worked out from the others.

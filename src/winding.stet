@@ -33,6 +33,13 @@ pub spec fn was_counted(box: Rectangle, count: Int) -> Bool {
   any survey returned counted { identical(counted.box, box) and counted.count == count }
 }
 
+// Whether this box is the mirror image of one whose walk has come to this count.
+pub spec fn mirrors_counted(box: Rectangle, count: Int) -> Bool {
+  any survey returned counted {
+    identical(counted.box.conj(), box) and counted.count == count
+  }
+}
+
 pub fn survey<E>(
   f: fn(Complex) -> Complex fails E,
   box: Rectangle,
@@ -52,6 +59,10 @@ pub fn survey<E>(
 
 fn walk_round<E>(f: fn(Complex) -> Complex fails E, box: Rectangle, pace: Pace) -> Survey
     fails Problem | E {
+  claim if fails Problem(problem) and box.has_area() {
+    problem.place() is some(z) and box.has_on_boundary(z)
+  }
+
   corners = box.corners()
   var walk = Walk.start(f, corners[3], box.longer_side(), pace)
   for side, corner in corners {
