@@ -14,6 +14,7 @@ internal proof fn conj_is_as_precise(zero: Zero, tolerance: F64) {
   require zero.is_precise(tolerance)
   claim zero.conj().is_precise(tolerance)
 
+  // The heights above the bottom and below the top just change places.
   negating_swaps(zero.at.im, zero.box.top)
   negating_swaps(zero.box.bottom, zero.at.im)
 }
@@ -21,9 +22,6 @@ internal proof fn conj_is_as_precise(zero: Zero, tolerance: F64) {
 proof fn negating_swaps(a: F64, b: F64) {
   claim identical((-a) - (-b), b - a)
 
-  prove identical(-(-b), b)
-  prove identical((-a) - (-b), (-a) + -(-b))
-  prove identical((-a) + b, b + (-a))
   prove identical(b + (-a), b - a)
 }
 
