@@ -2,6 +2,7 @@
 
 ## Open questions about the spec
 - **For a real function, may a pair that's within the tolerance of the real axis be given as one real zero?** It's taken that it may, with their total multiplicity. Rule 13 allows that, and rounded values can't tell such a pair from a repeated real zero, which has to be exactly real.
+- **Does rule 26 cover a search whose calls mostly go elsewhere than on pairs?** It's taken not to. The region is counted just as before, which rules 9 and 25 need, and a zero whose conjugate is outside costs what it did. For s + 2e^(-s) from -1000i to 2000i, with 159 pairs and 160 lone zeros, it takes 73% of the calls.
 
 ## Rules that must always hold
 1. No zero that was counted goes missing: the multiplicities and the counts of the unresolved boxes add up exactly to the count for the whole region.
@@ -39,6 +40,7 @@
 - The whole region is counted more and more finely until two counts in a row agree. If four don't settle it, the call fails with `unsteady_count`.
 - A negative count for the whole region fails with `poles`. A negative count for a part leaves its parent unresolved, with the reason `pole_inside`.
 - A box is cut across its longer side. The line is tried in seven places, the middle first, before the box is left unresolved.
+- For a real function, a region that reaches further on one side of the real axis is first cut at the mirror image of its nearer side. That line can't be moved, but a zero is only on it if its conjugate is on the boundary.
 - A value that's infinite or NaN fails the call only on the region's boundary. A dividing line that meets one is moved.
 - No stretch or gap is a single value. A count that's found at just one float is left in a gap.
 - An unresolved gap gives the problem at the lowest value in it that was tried and couldn't be counted, if there's one.

@@ -20,11 +20,40 @@ demo/main.stet is a longer one, on stability and resonances.
 | `count(f, region)` | Returns the same count, without the work of locating. |
 | `sweep(f, region, range, parameter_tolerance, place_tolerance)` | Returns the counts along a parameter's range, and the crossings between them. See below. |
 | `max_step` | An optional argument of all three: the furthest apart that samples of a boundary may be. See below. |
+| `is_real` | An optional argument of `find`: `true` promises that `f` is real, and gives exactly real zeros and exact conjugate pairs. See below. |
 | `Zero` | Its place `at`, its `multiplicity`, and the small `box` in which that many zeros were counted. |
 | `Unresolved` | A `box` whose zeros couldn't be located that closely, their `count`, and the `reason`. |
 | `Complex(re, im)` | Has `+ - * /`, also with floats, and `abs arg conj sqrt exp ln powi sin cos sinh cosh`. `Complex.i()` is i. |
 
 `find` and `count` fail with a `Problem` if an argument is bad or the region can't be counted, as when a zero is on its boundary. If `f` fails, so does the call, which is how to cancel it or limit its work. Counting typically takes a few thousand calls of `f`, and more if it's noisy or has many zeros. Locating a zero takes a few hundred more, and a few thousand in a tight cluster or beside a pole.
+
+## Real functions
+If your system has real coefficients, pass `is_real: true`. That's a promise that `f(z.conj())` is `f(z).conj()`. This program tells decay from ringing in x'(t) = -0.2 x(t - 1), with no threshold:
+
+    import local/zeros { Rectangle }
+
+    fn main() {
+      region = Rectangle { left: -4.0, right: 1.0, bottom: -10.0, top: 10.0 }
+      found = zeros.find(s => s + 0.2 * (-s).exp(), region, 1e-10, is_real: true)
+      for zero in found.zeros {
+        rate = zero.at.re.to_fixed(4)
+        if zero.at.im == 0 { Console.print("{rate}, with no ringing") }
+        if zero.at.im > 0 { Console.print("{rate}, ringing at {zero.at.im.to_fixed(4)}") }
+      }
+    }
+
+It prints:
+
+    -3.7223, ringing at 7.3872
+    -2.5426, with no ringing
+    -0.2592, with no ringing
+
+- **A real zero has an imaginary part of exactly 0,** which isn't negative zero, even if it's repeated.
+- **The two zeros of a pair have the very same real part and multiplicity, and exactly opposite imaginary parts.** They're separate entries in the usual order, so the lower comes first. The region needn't be symmetric, and a zero whose conjugate is outside it is given alone.
+- As always, zeros within the tolerance of one point may be given as one. So a pair that near the axis may come back as one repeated real zero.
+- Hundreds of pairs take at most two thirds of the calls. The 159 pairs of s + 2e^(-s) on -8 to 3 by -1000i to 1000i take about 57,000, in place of 104,528. Nothing is saved on a zero whose conjugate is outside, or on the region's own count, so the saving is less where those are much of the work.
+- The count, the failures and `max_step` are as they are without the promise.
+- **The promise isn't checked.** Zeros below the axis are mostly inferred from those above, so a function that isn't real can get wrong zeros with no warning.
 
 ## Sweeping a parameter
 This program shows which delays keep s² + 0.1s + 1 + 0.5e^(-ps) stable, and at what frequency it rings when that changes. The function has to be continuous in the parameter.
@@ -109,11 +138,13 @@ The first three rest on checks that run at each step along a line, since the pro
 
 These hold whenever `find` returns:
 - The multiplicities and the counts of the unresolved boxes add up exactly to the count for the whole region, and each is at least 1.
-- Every reported box was itself counted, and its multiplicity or count is what that gave.
+- Every reported box was itself counted, and its multiplicity or count is what that gave. With `is_real`, it may be the mirror image of such a box, and a symmetric box's count may come from its upper half.
 - Every reported zero and box is in the region, and no point is inside two boxes, though they may share an edge.
 - The zeros are listed by real part, and then by imaginary part.
-- The two parts of a split cover their parent exactly, and each was itself counted.
+- The parts of a split cover their parent exactly, and each was itself counted. With `is_real`, one may be the mirror image of another, and take its count.
 - Its count is worked out by the same routine as `count`'s, from the same region and `max_step`.
+- With `is_real`, a zero's imaginary part is exactly 0, and not negative zero, if the real axis runs through its box. Otherwise it isn't 0.
+- With `is_real`, each zero's exact mirror image is listed too, with the same multiplicity, if that lies strictly between the region's bottom and top.
 
 These hold whenever `sweep` returns:
 - Its stretches and gaps alternate, rise, and cover the range exactly. None is a single value.
@@ -133,6 +164,7 @@ These are only tested too:
 - That a zero or a pole on the boundary fails the call, and that the point it gives is near that one.
 - That a bad region or step limit fails the call, and so does a failure of `f`.
 - The rule for poles just outside, and what it costs.
+- With `is_real`, that a true real zero gets a box that the axis runs through, that a mirrored box holds what's reported, that the failures are the same, and what it saves.
 - That rounding errors don't slow a search to a crawl.
 - That a stretch's count is the one that `count` gives, at its ends and between them, and that a sweep sees each count that holds for long enough.
 - That gaps get resolved, that a crossing is near a true one and has its multiplicity, and that crossings at one value share a gap.

@@ -24,7 +24,7 @@ fn count_modes(gain: F64) -> Int {
     while size > 5 { size /= 2 }
     if size.is_nan() { panic("it was called at NaN") }
     s + gain * (-s).exp()
-  }, region, 1e-9)
+  }, region, 1e-9, is_real: true)
 
   found.zeros.size
 }
