@@ -62,3 +62,12 @@ test "poles outside don't hide a real function's zeros, on the axis or off it" (
   var rng = random.new(seed)
   for _ in 0..3 { search_beside_poles(edit rng) }
 }
+
+test "a step limit of the distance between them reveals a closer pair, on the axis or off it" {
+  strip = Rectangle { left: 0.0, right: 0.001, bottom: -0.5, top: each(0.5, 0.6) }
+  roots = with_conjugates([Complex(0.000_995, each(0.0, 0.3))])
+  poles = roots.map(root => root + 1e-5)
+  found = zeros.find(z => product(roots, z) / product(poles, z), strip, 1e-9, 1e-5, is_real: true)
+  expect found.unresolved == []
+  expect_mirrored(found, roots, 1e-9)
+}
