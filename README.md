@@ -131,20 +131,22 @@ These hold for calls that fail too:
 - No call panics, unless `f` does. Running out of memory isn't covered.
 - If `find` or `count` fails with `zero_or_jump` or `not_finite`, the point that it gives is on the region's boundary.
 - `find` fails with `bad_tolerance` just when the tolerance isn't finite and more than 0.
-- `sweep` fails with `bad_range` just when the range is empty, backward or not finite. It refuses a tolerance that isn't finite and more than 0, and calls no other one bad.
+- `sweep` fails with `bad_range` just when the range is empty, backward or not finite. It never accepts a tolerance that isn't finite and more than 0, and never calls a good one bad.
 - `sweep` never fails with a `Problem` once it has called `f`.
 
-The first three rest on checks that run at each step along a line, since the prover can't follow that arithmetic: the step moves and stays on the line, the value turns by less than a radian, and a refused step is tried again shorter. Otherwise the function counts as one that can't be followed there. A sweep also checks that each piece of the boundary is in the region before it follows it.
+The first three rest on checks made as the call runs, such as that each new sample moves along its line and stays on it. If a check fails, `f` is treated as if it jumped there.
 
 These hold whenever `find` returns:
 - The multiplicities and the counts of the unresolved boxes add up exactly to the count for the whole region, and each is at least 1.
-- Every reported box was itself counted, and its multiplicity or count is what that gave. With `is_real`, it may be the mirror image of such a box, and a symmetric box's count may come from its upper half.
+- The count for the whole region is worked out by the same routine as `count`'s, from the same region and `max_step`.
+- Each multiplicity, and each unresolved count, comes from counting the reported box itself.
+- When a box is split, its parts cover it exactly, and each is counted on its own.
 - Every reported zero and box is in the region, and no point is inside two boxes, though they may share an edge.
 - The zeros are listed by real part, and then by imaginary part.
-- The parts of a split cover their parent exactly, and each was itself counted. With `is_real`, one may be the mirror image of another, and take its count.
-- Its count is worked out by the same routine as `count`'s, from the same region and `max_step`.
 - With `is_real`, a zero's imaginary part is exactly 0, and not negative zero, if the real axis runs through its box. Otherwise it isn't 0.
 - With `is_real`, each zero's exact mirror image is listed too, with the same multiplicity, if that lies strictly between the region's bottom and top.
+
+With `is_real`, counting a box may mean counting its mirror image, or just its upper half. That gives the right count only if your promise is true.
 
 These hold whenever `sweep` returns:
 - Its stretches and gaps alternate, rise, and cover the range exactly. None is a single value.
@@ -157,15 +159,15 @@ These are checked on every call, and it's proved that no answer gets past the ch
 - A reported zero is in its box, and every corner of that box is within the tolerance of it.
 - Across a resolved gap, the count changes by just the sum of its crossings, and each is on the boundary.
 
-**The proofs stop at the count of a box.** That it's the true number of zeros there is only tested, against functions whose zeros are known. So a reported zero is proved to be near a true one only if its box's count is right. The proofs would also let a sweep leave its whole range unresolved.
+**The proofs stop at the count of a box.** That it's the true number of zeros there is only tested, against functions whose zeros are known. So a reported zero is proved to be near a true one only if its box's count is right. Likewise, a crossing is only as real as the counts on either side of it. The proofs would also let `find` leave every zero unresolved, and a sweep its whole range.
 
 These are only tested too:
 - That a call succeeds when it should, that zeros get resolved, and that lines move away from them.
-- That a zero or a pole on the boundary fails the call, and that the point it gives is near that one.
+- That a zero or a pole on the boundary fails the call, and that the point it gives is near that one. Rounding in `f` can defeat this, even for a simple zero at the origin, so keep the boundary off a zero that you know of.
 - That a bad region or step limit fails the call, and so does a failure of `f`.
 - The rule for poles just outside, and what it costs.
 - With `is_real`, that a true real zero gets a box that the axis runs through, that a mirrored box holds what's reported, that the failures are the same, and what it saves.
-- That rounding errors don't slow a search to a crawl.
+- That rounding errors don't slow `find` or `count` to a crawl. They can slow a sweep, if a zero rests on the boundary.
 - That a stretch's count is the one that `count` gives, at its ends and between them, and that a sweep sees each count that holds for long enough.
 - That gaps get resolved, that a crossing is near a true one and has its multiplicity, and that crossings at one value share a gap.
 - That an unresolved gap gives the right reason and is no wider than it has to be, and what a sweep costs.
