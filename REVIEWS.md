@@ -28,3 +28,31 @@ Each is documented, and each gave a wrong answer with no warning.
 - **A false `is_real` invents zeros** (rule 25). On that square, (z - 0.3 - 0.5i)(z + 0.4 + 0.2i) gives 0.3 ± 0.5i, with nothing unresolved.
 - **A sweep misses a short window** (rule 17). s - (0.0005² - (p - 0.3011)²), on 0 to 1 by -i to i, is unstable for p from 0.3006 to 0.3016. A sweep from 0 to 1 gives one stretch of 0.
 - **A zero can lie just outside its unresolved box,** at tolerances that rounding swamps. That happened to three of the multiplied-out polynomials, by less than 1e-12, so it's unlikely to hurt.
+
+## 2027-01-09, a second look, of 94dd586
+The code is the same as above, so those two bugs still stand. This review looked elsewhere, through callers that aren't committed:
+- 1,000 sweeps of drawn delay equations, some complex or squared, with drawn tolerances and step limits. Every gap was resolved. All 3,023 crossings matched Newton's method in place, value and change, and each stretch matched a finer count at three values.
+- 500 sweeps of a zero that crosses with a pole close by, and 600 searches along a whole row of zeros and poles, down to rule 8's limit. All were right.
+- 5,000 searches with random noise of up to 0.5 in the function. None was wrong or slow.
+- By hand: sweeps through a touch, flutter, a crossing at the origin, underflow and a function that vanishes everywhere. Searches of zeta, beam equations, fractional powers, 1,000 roots of unity, a multiplicity of 200, single precision, and a branch cut along a side.
+- `Complex` at 20,000 points, against Python. No finite answer was wrong. `exp`, `sin` and their kin give NaN for an angle of 1e16 or more, as `F64.sin` does.
+- README.md's three programs, from a project that adds the package. They print what it says.
+- Formulas that are 0 / 0 at the origin, as those of distributed delays are. Both bugs came from these.
+
+### Bugs
+Neither gives a wrong number. Each calls an easy answer unresolved, and points to the wrong cure.
+
+**3. With `is_real`, `find` locates nothing when a side passes just beside a 0 / 0 on the real axis.**
+- Input: `find(s => s + 20 * (s - 1 + (-s).exp()) / (s * s) * (-s).exp(), region, 1e-10, is_real: true)`, on 1e-9 to 20 by -20i to 20i. This is feedback through a delay that's spread over 1 to 2 with a triangular weight. The function is real and has no pole, and the left side is moved off 0 so as not to divide by it.
+- Right answer: 1.1597294097 ± 1.7067310691i, with nothing unresolved. The same call without `is_real` gives that, in 3,903 calls. The promise is true, and the function is accurate near both zeros, so making it shouldn't lose them.
+- What it did: a count of 2, no zeros, and the whole region as one unresolved box, because "the function is too inexact there for this tolerance". Tolerances of 1e-3 and 1 gave the same. So did a left side at 1e-8, 1e-12 or -1e-9, while 0 and 1e-7 worked.
+- (1 - cos z) / z² - 0.01 and sin z / z³ - cos z / z², on 1e-9 to 20 by -i to i, each lose all five zeros in the same way.
+
+**4. A sweep can't place a crossing when the function is 0 / 0 in the middle of a side,** as it is at the origin on the usual region for stability.
+- Input: `sweep((s, p) => s + p * (1 - (-s).exp()) / s, region, range, 1e-8, 1e-6)`, on 0 to 10 by -10i to 10i, for p from 1 to 10. In this system, x' is -p times the mean of x over the last second.
+- Right answer: stretches of 0 and 2, and a resolved gap at p = π²/2, with +1 at -πi and at πi. With the top at 10.1i it gives just that. The crossings are simple and far from the origin, and `count` and `find` both cope with this function on this region.
+- What it did: the stretches are right, but the gap is `:unresolved(:place_not_pinned)`, so the frequency is lost. A tolerance for places of 1 gave the same, and so did each symmetric region from 0 that I tried. If the NaN at 0 is held against the caller, the reason should name it, but nothing in the answer does.
+- Moving the left side to 1e-9 cures this function. It doesn't cure bug 3's, with p from 1 to 20 in place of the gain of 20.
+
+### A named gap, for the owner to decide
+- **A function with no pole anywhere can be called stable when it isn't, if the region is tall** (rule 6). 1 + 5e^(-3s + s²/2), which is feedback through a Gaussian spread of delays, has zeros at 0.3243 ± 1.1741i. On 0 to 3 by -500i to 500i the count is 2. From -1000i to 1000i it's 0, with no warning, and a sweep of the gain from 1 to 10 gives one stretch of 0, though it turns unstable at 1.73. README.md offers an infinite `max_step` for a function with no poles nearby, and that already gives 0 from -200i to 200i. A `max_step` of 1 gave 2 at every height. README.md does warn of narrow features, but its examples are all poles or cuts, and here the zeros are 0.3 inside the boundary.
