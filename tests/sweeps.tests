@@ -19,6 +19,7 @@ pub fn Setup.sweep(self, f: fn(Complex, F64) -> Complex) -> List<Span> {
   spans = zeros.sweep(
     (z, p) => {
       calls += 1
+      expect calls <= @max_calls
       if not (@region.contains(z) and @range.from <= p <= @range.to) { strays += 1 }
       f(z, p)
     },
@@ -30,7 +31,7 @@ pub fn Setup.sweep(self, f: fn(Complex, F64) -> Complex) -> List<Span> {
     @max_parameter_step,
   )
 
-  expect strays == 0 and calls <= @max_calls
+  expect strays == 0
   expect spans[0].from == @range.from and spans[spans.size - 1].to == @range.to
   for i, span in spans {
     expect span.from < span.to
@@ -57,7 +58,7 @@ pub fn Setup.sweep(self, f: fn(Complex, F64) -> Complex) -> List<Span> {
   spans
 }
 
-fn is_on_boundary(region: Rectangle, z: Complex) -> Bool {
+pub fn is_on_boundary(region: Rectangle, z: Complex) -> Bool {
   region.contains(z)
     and (z.re == region.left or z.re == region.right or z.im == region.bottom or z.im == region.top)
 }
