@@ -1,6 +1,8 @@
 // A simple zero is on the boundary if it's within 1e-15 of the longer side from it, even at the
 // origin, where the floats could tell far smaller distances apart.
 
+import math { tau }
+import random
 import zeros { Complex, Interval, Rectangle }
 import ./sweeps { Setup, counts, crossing, expect_gap, is_on_boundary }
 
@@ -63,4 +65,75 @@ test "a zero that really crosses at the origin is a crossing" {
   spans = setup.sweep((s, p) => s + 1 - p * (-s).exp())
   expect counts(spans) == [0, 1] and spans.size == 3
   expect_gap(spans[1], 1.0, [crossing(0.0, 0.0, 1)])
+}
+
+// A region of any size and shape, with the origin anywhere on its boundary, or at a corner.
+fn draw_region(edit rng: random.Rng, size: F64) -> Rectangle {
+  shorter = size * [1.0, rng.float(), F64(10).pow(-9 * rng.float())][rng.below(3)]
+  (width, height) = if rng.below(2) == 0 { (size, shorter) } else { (shorter, size) }
+  var across = F64(rng.below(2)), up = [0.0, 0.5, 1.0, rng.float()][rng.below(4)]
+  if rng.below(2) == 0 { swap(edit across, edit up) }
+  Rectangle {
+    left: -across * width,
+    right: (1 - across) * width,
+    bottom: -up * height,
+    top: (1 - up) * height,
+  }
+}
+
+fn distance_from_boundary(region: Rectangle, z: Complex) -> F64 {
+  across = max(region.left - z.re, z.re - region.right)
+  up = max(region.bottom - z.im, z.im - region.top)
+  if across > 0 and up > 0 { across.hypot(up) } else { max(across, up).abs() }
+}
+
+// The rest of the function may turn quickly, so that the count takes more passes and more steps.
+test "a simple zero fails a count within 1e-15 of the longer side, and is counted beyond 1e-12" (
+  seed: u64,
+) {
+  var rng = random.new(seed)
+  for _ in 0..10 {
+    size = F64(10).pow(400 * rng.float() - 200)
+    region = draw_region(edit rng, size)
+    share = [F64(10).pow(-15 - 9 * rng.float()), 0.999e-15, 1.001e-12, 1e-11][rng.below(4)]
+    angle = tau * [F64(rng.below(4)) / 4, rng.float()][rng.below(2)]
+    root = Complex(0.0, angle).exp() * size * share
+    rate = Complex(0.0, tau * rng.float()).exp() * F64(200).pow(2 * rng.float() - 1)
+    max_step = [none, some(F64.infinity()), some(size / 100)][rng.below(3)]
+    distance = distance_from_boundary(region, root) / size
+    if distance < 1e-15 {
+      expect_refused(z => (z - root) / size * (z / size * rate).exp(), region, max_step, size / 1e9)
+    } else if distance > 1e-12 {
+      expect zeros.count(z => (z - root) / size * (z / size * rate).exp(), region, max_step)
+        == Int(region.contains(root))
+    }
+  }
+}
+
+// While it rests, the zero wavers to either side, as rounding would make it.
+test "a sweep gives no stretch or crossing while a zero rests on the boundary" (seed: u64) {
+  var rng = random.new(seed)
+  region = Rectangle { left: 0.0, right: 1.0, bottom: -rng.float(), top: 1.0 }
+  (arrives, leaves) = (0.1 + 0.3 * rng.float(), 0.6 + 0.3 * rng.float())
+  (speed_in, speed_out) = ([1.0, -1.0][rng.below(2)], [1.0, -1.0][rng.below(2)])
+  setup = Setup {
+    region,
+    range: Interval { from: 0.0, to: 1.0 },
+    parameter_tolerance: F64(10).pow(-2 - 4 * rng.float()),
+    max_step: F64.infinity(),
+    max_parameter_step: 0.1,
+    max_calls: 200_000,
+  }
+
+  spans = setup.sweep((z, p) => {
+    path = speed_in * min(p - arrives, 0.0) + speed_out * max(p - leaves, 0.0)
+    z - (path + 0.9e-15 * (1e6 * p).sin())
+  })
+
+  expect spans is [before, gap, after]
+    and before.kind is :stretch(_)
+    and after.kind is :stretch(_)
+    and gap.kind is :unresolved(:uncountable(:zero_or_jump(_)))
+    and gap.from < arrives
+    and leaves < gap.to
 }
