@@ -18,7 +18,7 @@
 11. A step limit that I give, even a large or infinite one, takes the place of rule 8 and of its cost.
 12. The tolerance is an absolute distance between a reported zero and the true one, and not a size of the function's value.
 13. Zeros that are all within the tolerance of one point may be reported as one, with their total multiplicity, since rounded values can't tell a double zero from two that are very close.
-14. A zero on my rectangle's boundary is neither inside nor outside, so counting fails and says where. That holds as far as samples of the boundary can show, so one that rounding blurs across it can be miscounted. My rectangle is never moved, since the function may have poles just beyond it.
+14. A zero on my rectangle's boundary is neither inside nor outside, so counting fails and says where, and a sweep gives no stretch or crossing while it rests there. A simple zero is on it if its distance is under 1e-15 times the longer side, at the origin too, and with any step limit. Over 1e-12 times that side away, it's counted if the floats there allow. One that rounding blurs more widely can be miscounted. My rectangle is never moved, since the function may have poles just beyond it.
 15. A sweep's stretches and gaps alternate, in rising order, and cover my range exactly.
 16. A stretch's count is what counting alone gives at any value in it, apart from what rule 17 lets go unseen. Zeros that move or meet inside the rectangle don't end it. Rules 8 and 11 apply at every value.
 17. Any count that holds for at least 1/500 of the range appears as a stretch. A limit on the parameter's step takes the place of that length, whether smaller or larger. Crossings that cancel within less, and a zero that only touches the boundary, may go unseen.
@@ -35,7 +35,7 @@
 
 ## Other rules
 - Zeros are listed by real part, and then by imaginary part. Unless I say that my function is real, rounding decides the order of a conjugate pair. Unresolved boxes are in no set order.
-- A zero or a pole counts as on the boundary if it's within about 1e-13 of it, relative to its distance from the origin, or if rounding makes the function jump there. A repeated one may be that much times its multiplicity away.
+- Besides rule 14, a zero or a pole counts as on the boundary if it's within about 1e-13 of it, relative to its distance from the origin, or if rounding makes the function jump there. For a repeated one, both limits grow with its multiplicity.
 - A region is a `bad_region` if its longer side is under about 3e-14 of its distance from the origin, or under about 3e-320. A `max_step` is bad if it's finer than the floats in the region.
 - The whole region is counted more and more finely until two counts in a row agree. If four don't settle it, the call fails with `unsteady_count`.
 - A negative count for the whole region fails with `poles`. A negative count for a part leaves its parent unresolved, with the reason `pole_inside`.

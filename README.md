@@ -107,7 +107,8 @@ Each `Span` has its ends, `from` and `to`. Stretches and gaps alternate, in risi
 - **Keep poles and branch cuts out of the region.** Each pole hides a zero from the count, and can't always be noticed.
 - **The function is only sampled,** more closely where it changes quickly, so a feature that leaves no trace a little way off can be missed. The usual one is a zero just inside the boundary with a pole just outside, which the next section covers.
 - **Rounding blurs repeated zeros.** Where `f` cancels, as `1 - cos z` does, a zero of multiplicity m can only be located to about 16/m digits. With a finer tolerance it comes back as a small unresolved box. So does one that's repeated until `f` underflows, and any zero if the tolerance is below about 1e-14 of its distance from the origin.
-- **Keep the boundary out of that blur.** The call nearly always fails there, but a steady rounding error can move a zero across the boundary unnoticed, or just out of its unresolved box.
+- **A simple zero is on the boundary if its distance from it is under 1e-15 times the region's longer side.** That holds at the origin too, with or without `max_step`. The call fails, and a sweep gives an unresolved gap for as long as the zero rests there. One that's over 1e-12 times the longer side away is counted, unless it's within about 1e-13 times its own distance from the origin, where the floats are too coarse. In between, either may happen.
+- **Keep the boundary out of any wider blur, which can still be miscounted.** The call nearly always fails there, but a steady rounding error can move a zero across the boundary unnoticed, or just out of its unresolved box.
 
 ## Poles just outside
 With no `max_step`, **a simple zero inside, with a simple pole outside, is counted and located if the two are at least 1/10,000 of the region's longer side apart.** That holds on every side and at every scale. So on 0 to 10 by -10i to 10i, a lightly damped mode's pole can't hide an unstable zero that's 0.002 or more from it. As always, the call fails if either is on the boundary.
@@ -163,11 +164,11 @@ These are checked on every call, and it's proved that no answer gets past the ch
 
 These are only tested too:
 - That a call succeeds when it should, that zeros get resolved, and that lines move away from them.
-- That a zero or a pole on the boundary fails the call, and that the point it gives is near that one. Rounding in `f` can defeat this, even for a simple zero at the origin, so keep the boundary off a zero that you know of.
+- That a zero or a pole on the boundary fails the call, and that the point it gives is near that one. Rounding in `f` can defeat this, if it blurs a zero by more than 1e-15 times the longer side.
 - That a bad region or step limit fails the call, and so does a failure of `f`.
 - The rule for poles just outside, and what it costs.
 - With `is_real`, that a true real zero gets a box that the axis runs through, that a mirrored box holds what's reported, that the failures are the same, and what it saves.
-- That rounding errors don't slow `find` or `count` to a crawl. They can slow a sweep, if a zero rests on the boundary.
+- That rounding errors don't slow `find` or `count` to a crawl. They can slow a sweep, if a zero rests so near the boundary that counting only sometimes fails.
 - That a stretch's count is the one that `count` gives, at its ends and between them, and that a sweep sees each count that holds for long enough.
 - That gaps get resolved, that a crossing is near a true one and has its multiplicity, and that crossings at one value share a gap.
 - That an unresolved gap gives the right reason and is no wider than it has to be, and what a sweep costs.

@@ -32,7 +32,8 @@ pub type Crossing = crossings.Crossing
 pub type GapReason = spans.GapReason
 
 // Returns how many zeros `f` has in the region, with each counted as often as it's repeated. `f`
-// has to be analytic in the region and on its boundary. If it fails, so does this call.
+// has to be analytic in the region and on its boundary. If it fails, so does this call. So does a
+// zero on the boundary, which a simple one is if it's within 1e-15 of the longer side from it.
 //
 // Samples are taken closer together wherever `f` changes quickly. With no `max_step`, a simple pole
 // outside doesn't hide a simple zero that's at least 1/10,000 of the region's longer side from it.

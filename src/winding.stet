@@ -10,6 +10,10 @@ import ./walk { Pace, Turns, Walk, steps_per_line, whole_turns }
 // the boxes inside will go along it again.
 const region_resolution = 16.0
 
+// A simple zero is on the region's boundary if it's within this share of the longer side from it.
+// Near the origin, the floats alone would let a walk go round one that only rounding has moved.
+const boundary_share = 1e-15
+
 // Unless the caller limits the step, a pole outside doesn't hide a zero that's at least this share
 // of the region's longer side away from it.
 pub const pair_gap_share = 1.0 / 10_000.0
@@ -138,11 +142,14 @@ pub fn survey_region<E>(
     == (can_be_walked(region) and max_step is some(limit) and not (limit >= region.float_spacing()))
 
   check_region(region, max_step)
-  pace = region_pace(region, max_step)
+
+  // Passing a zero takes steps that are shorter than the distance to it.
+  min_step = region.longer_side() * boundary_share
+  pace = Pace { ..region_pace(region, max_step), min_step, resolution: region_resolution }
   var previous_count: Int? = none
   for fineness in [1.0, 2.3, 5.3, 12.1] {
     pair_gap = pace.pair_gap * if previous_count is none { first_gap_factor } else { 1.0 }
-    whole = survey(f, region, Pace { ..pace, pair_gap, fineness, resolution: region_resolution })
+    whole = survey(f, region, Pace { ..pace, pair_gap, fineness })
     if previous_count == whole.count {
       if whole.count < 0 { fail :poles(-whole.count) }
       return whole
