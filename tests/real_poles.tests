@@ -71,3 +71,21 @@ test "a step limit of the distance between them reveals a closer pair, on the ax
   expect found.unresolved == []
   expect_mirrored(found, roots, 1e-9)
 }
+
+// The region's excess is a sliver, which lies between each lower zero and its pole.
+test "a region that's barely lopsided has its pairs found beside their poles" {
+  (bottom, top) = each((-1.000_000_001, 1.0), (-1.0, 1.000_000_001))
+  found = zeros.find(
+    s => {
+      (a, b) = ((s + 0.64).powi(2), (s - 0.5).powi(2))
+      (a + 0.9999 * 0.9999) * (b + 0.9995 * 0.9995)
+        / ((a + 1.0005 * 1.0005) * (b + 1.0002 * 1.0002))
+    },
+    Rectangle { ..square(1.0), bottom, top },
+    1e-9,
+    is_real: true,
+  )
+
+  expect found.unresolved == []
+  expect_mirrored(found, with_conjugates([Complex(-0.64, 0.9999), Complex(0.5, 0.9995)]), 1e-9)
+}
