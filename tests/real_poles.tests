@@ -89,3 +89,26 @@ test "a region that's barely lopsided has its pairs found beside their poles" {
   expect found.unresolved == []
   expect_mirrored(found, with_conjugates([Complex(-0.64, 0.9999), Complex(0.5, 0.9995)]), 1e-9)
 }
+
+// The region is lopsided by any amount, down to a float or so. Several poles are beyond its further
+// side, each with a zero that's in the symmetric part, in the excess or outside.
+test "every box holds what's reported, however thin a lopsided region's excess is" (seed: u64) {
+  var rng = random.new(seed)
+  for _ in 0..5 {
+    nearer = 0.2 + 0.79 * rng.float()
+    further = nearer + F64(10).pow(-2 - 14 * rng.float())
+    (bottom, top) = if rng.below(2) == 0 { (-nearer, further) } else { (-further, nearer) }
+    var roots = List<Complex>(), poles = List<Complex>()
+    places = 2 + rng.below(3)
+    for place in 0..places {
+      re = 2 * (F64(place) + 0.1 + 0.8 * rng.float()) / F64(places) - 1
+      gap = 2e-4 * F64(100).pow(rng.float().sqrt())
+      pole = Complex(re, further + gap * (0.01 + rng.float()))
+      poles.push(pole)
+      roots.push(pole - Complex(0.0, gap))
+    }
+
+    region = Rectangle { ..square(1.0), bottom, top }
+    expect_found(region, with_conjugates(roots), with_conjugates(poles), 1e-9)
+  }
+}
