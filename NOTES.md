@@ -32,6 +32,7 @@
 25. That my function is real is my promise, and isn't checked. It doesn't change the count, the failures or what a step limit does.
 26. With that promise, locating hundreds of pairs takes at most two thirds of the calls that it takes without.
 27. When I don't say that my function is real, rules 23 to 26 change no answer and no cost.
+28. Truly saying that my function is real never loses a zero that's located without it, where the function is accurate near that zero.
 
 ## Other rules
 - Zeros are listed by real part, and then by imaginary part. Unless I say that my function is real, rounding decides the order of a conjugate pair. Unresolved boxes are in no set order.

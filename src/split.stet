@@ -3,7 +3,7 @@
 import ./complex { Complex }
 import ./problem { Problem }
 import ./rectangle { Rectangle }
-import ./walk { Pace, Walk }
+import ./walk { Pace, Walk, steps_per_line }
 import ./winding { Survey, inner_pace, survey, was_counted }
 
 // Where to try the line, as shares of the box's longer side. They're uneven, so that evenly spaced
@@ -126,7 +126,9 @@ pub fn split<E>(
     high = survey(f, high_box, pace, is_real) catch Problem(_) { continue }
     is_folded = low_box.bottom > parent.box.bottom
     mirrored_count = if is_folded { high.count } else { 0 }
-    if low.count + high.count + mirrored_count == parent.count {
+    if low.count + high.count + mirrored_count == parent.count
+        and not is_overcounted(f, low, parent.box, pace, region_pace)
+        and not is_overcounted(f, high, parent.box, pace, region_pace) {
       return if low.count < 0 or high.count < 0 {
         :refused(:pole_inside)
       } else if is_folded {
@@ -141,6 +143,31 @@ pub fn split<E>(
   }
 
   :refused(reason)
+}
+
+// Whether a part is a sliver whose count falls when it's taken more carefully.
+//
+// A part is walked at a pace that suits its parent, but a lopsided box's excess can be far thinner,
+// and lie between a zero and a pole. If just one of its long sides sees them, it counts a zero that
+// isn't there, which can make up for one that the other part has missed.
+fn is_overcounted<E>(
+  f: fn(Complex) -> Complex fails E,
+  part: Survey,
+  parent: Rectangle,
+  pace: Pace,
+  region_pace: Pace,
+) -> Bool fails E {
+  box = part.box
+  is_sliver = box.shorter_side() < min(parent.shorter_side(), box.longer_side() / steps_per_line)
+
+  // A pole just above or below a symmetric sliver would be in the excess, or its mirror image
+  // would.
+  if part.count <= 0 or not is_sliver or box.is_symmetric() { return false }
+
+  pair_gap = min(pace.pair_gap, inner_pace(region_pace, box).pair_gap)
+  careful = Pace { ..pace, pair_gap, fineness: pace.fineness * 2.3 }
+  again = survey(f, box, careful) catch Problem(_) { return false }
+  again.count < part.count
 }
 
 // Whether the function can be followed along a line without any step shorter than `min_step`.
