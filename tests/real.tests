@@ -2,20 +2,7 @@
 
 import math { pi }
 import zeros { Complex, Findings, Rectangle }
-import ./helpers { expect_mirrored, product, square, with_conjugates }
-
-// Expects just these zeros, given to ten decimals and in order, with their multiplicities.
-fn expect_listed(found: Findings, listed: [(F64, F64, Int)]) {
-  expect found.count == listed.sum(((_, _, multiplicity)) => multiplicity)
-  expect found.unresolved == [] and found.zeros.size == listed.size
-  for i, zero in found.zeros {
-    (re, im, multiplicity) = listed[i]
-    expect (zero.at.re - re).abs() <= 0.5e-10 and (zero.at.im - im).abs() <= 0.5e-10
-    expect zero.multiplicity == multiplicity
-    if im == 0 { expect zero.at.im.bits() == 0 }
-    if im > 0 { expect found.zeros[i - 1].at == zero.at.conj() }
-  }
-}
+import ./helpers { expect_listed, expect_mirrored, product, square, with_conjugates }
 
 test "a delayed system's modes come in exact pairs, the lower first" {
   region = Rectangle { left: -2.0, right: 3.0, bottom: -10.0, top: 10.0 }
