@@ -1,8 +1,9 @@
 // Formulas that are 0 / 0 at a point, as those of spread delays are at the origin. They're NaN
 // there, and nothing but rounding error close by.
 
+import random
 import zeros { Complex, Rectangle }
-import ./helpers { expect_listed }
+import ./helpers { expect_listed, expect_located, expect_mirrored, product, with_conjugates }
 
 // Feedback through a delay that's spread from 1 to 2 with a triangular weight.
 fn triangular(s: Complex, gain: F64) -> Complex {
@@ -21,4 +22,68 @@ test "so are its real zeros" {
   found = zeros.find(s => s.sin() / s.powi(3) - s.cos() / (s * s), region, 1e-10, is_real: true)
   roots = [4.4934094579, 7.7252518369, 10.9041216594, 14.0661939128, 17.2207552719]
   expect_listed(found, roots.map(re => (re, 0.0, 1)))
+}
+
+// Each is real, is 0 / 0 at the origin, and has no zero within 5 of it. Close by, most of them jump
+// about. But `shifted` goes smoothly to a value of the wrong sign, and `steady` seems to have a
+// pole and zeros.
+type Formula = uniform | ramp | bessel | cubic | shifted | steady | bare
+
+fn Formula.value(self, s: Complex) -> Complex {
+  match self {
+    :uniform => (1 - (-s).exp()) / s
+    :ramp => (s - 1 + (-s).exp()) / (s * s)
+    :bessel => (s / 2).sin() / (s / 2).powi(3) - (s / 2).cos() / (s * s / 4)
+    :cubic => (s.exp() - 1 - s - s * s / 2) / s.powi(3)
+    :shifted => (s.exp() - 1) / s - 0.05
+    :steady => (0.3 - 0.1 - 0.2 + s * s) / (s * s)
+    :bare => s / s
+  }
+}
+
+// How far a line is from the 0 / 0, to either side of it.
+fn draw_offset(edit rng: random.Rng) -> F64 {
+  [0.0, 1.0, 1.0, -1.0][rng.below(4)] * F64(10).pow(-6 - 14 * rng.float())
+}
+
+// Up to four real zeros or pairs, where the formulas are accurate.
+fn draw_roots(edit rng: random.Rng, region: Rectangle) -> List<Complex> {
+  roots = List.filled_by(1 + rng.below(4), _ => {
+    Complex(region.left + region.width() * rng.float(), F64(rng.below(2)) * rng.float())
+  })
+
+  with_conjugates(roots.filter(root => root.abs() > 0.1))
+}
+
+// If the region can be counted, expects every zero to be located, with and without the promise.
+fn expect_all_found(edit rng: random.Rng, formula: Formula, region: Rectangle) {
+  roots = draw_roots(edit rng, region)
+  inside = roots.filter(root => region.contains(root))
+  tolerance = F64(10).pow(-10 * rng.float())
+  max_step = [none, some(F64.infinity()), some(0.125)][rng.below(3)]
+  count = zeros.count(z => product(roots, z) * formula.value(z), region, max_step) catch problem {
+    expect problem is :zero_or_jump(z) | :not_finite(z) and z.abs() < 1e-3
+    return
+  }
+
+  expect count == inside.size
+  plain = zeros.find(z => product(roots, z) * formula.value(z), region, tolerance, max_step)
+  expect_located(plain, inside, tolerance)
+  real = zeros.find(z => product(roots, z) * formula.value(z), region, tolerance, max_step, true)
+  expect real.unresolved == []
+  expect_mirrored(real, inside, tolerance)
+}
+
+test "the promise loses no zero when the left side or a dividing line passes a 0 / 0" (
+  formula: Formula,
+  seed: u64,
+) {
+  var rng = random.new(seed)
+  for _ in 0..10 {
+    right = 0.2 + rng.float()
+    left = draw_offset(edit rng) - right * [0.0, 0.0, 1.0, 1 / 3.0][rng.below(4)]
+    top = 0.1 + rng.float()
+    bottom = -top * [1.0, 0.1 + rng.float()][rng.below(2)]
+    expect_all_found(edit rng, formula, Rectangle { left, right, bottom, top })
+  }
 }
