@@ -42,7 +42,7 @@
 - A negative count for the whole region fails with `poles`. A negative count for a part leaves its parent unresolved, with the reason `pole_inside`.
 - A box is cut across its longer side. The line is tried in seven places, the middle first, before the box is left unresolved.
 - For a real function, a region that reaches further on one side of the real axis is first cut at the mirror image of its nearer side. That line can't be moved, but a zero is only on it if its conjugate is on the boundary.
-- A value that's infinite or NaN fails the call only on the region's boundary. A dividing line that meets one is moved.
+- A value that's infinite or NaN fails the call only on the region's boundary. A dividing line that meets one is moved. So a 0 / 0 on or beside the boundary does no harm unless a sample of the region's own count lands on it, or in the rounding error round it.
 - No stretch or gap is a single value. A count that's found at just one float is left in a gap.
 - An unresolved gap gives the problem at the lowest value in it that was tried and couldn't be counted, if there's one.
 - A zero that stays on the boundary for less than the parameter's tolerance, and then goes on across, may be given as a crossing.

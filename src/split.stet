@@ -113,17 +113,20 @@ pub fn split<E>(
     to = parent.box.nearest(from + across * Complex(1.0, lean))
     usual_step = min(parent.mean_step, (to - from).abs() / 8)
     min_step = usual_step / crowding_limit.ldexp(moves)
-    if not (is_fixed or is_clear(f, from, to, max_step, min_step)) { continue }
+    if not (is_fixed or is_clear(f, from, to, max_step, min_step, is_real)) { continue }
+
+    // A count that was wrong may have come from half a walk, which can't step over the axis.
+    may_halve = is_real and reason != :counts_disagree
 
     // The parts share no samples with each other or with the parent. If they did, their counts
     // would add up however wrong they were.
     low = if is_along_axis {
       Survey { ..parent, box: low_box, count: 0 }
     } else {
-      survey(f, low_box, pace, is_real) catch Problem(_) { continue }
+      survey(f, low_box, pace, may_halve) catch Problem(_) { continue }
     }
 
-    high = survey(f, high_box, pace, is_real) catch Problem(_) { continue }
+    high = survey(f, high_box, pace, may_halve) catch Problem(_) { continue }
     is_folded = low_box.bottom > parent.box.bottom
     mirrored_count = if is_folded { high.count } else { 0 }
     if low.count + high.count + mirrored_count == parent.count
@@ -177,9 +180,18 @@ fn is_clear<E>(
   to: Complex,
   max_step: F64,
   min_step: F64,
+  is_real: Bool,
 ) -> Bool fails E {
   pace = Pace { max_step, min_step }
   var walk = Walk.start(f, from, (to - from).abs(), pace) catch Problem(_) { return false }
-  walk.go_to(f, to) catch Problem(_) { return false }
+  if is_real and from.im < 0 < to.im {
+    // Half walks will end where the line meets the axis. An error there would raise one part's
+    // count and lower the other's, and they'd still add up.
+    walk.go_to(f, Complex(from.re, 0.0), steps_per_line / 2) catch Problem(_) { return false }
+    walk.go_to(f, to, steps_per_line / 2) catch Problem(_) { return false }
+  } else {
+    walk.go_to(f, to) catch Problem(_) { return false }
+  }
+
   true
 }

@@ -122,3 +122,22 @@ test "it's folded along the axis itself, unless a zero is on or near that" {
     and (upper.box.bottom == 0) == is_clear_of_axis
     and (middle.count, upper.count) == if is_clear_of_axis { (0, 1) } else { (2, 0) }
 }
+
+// Within 1e-16 of the origin, rounding takes the second factor smoothly from 0.95 to -0.05.
+test "a real function's line is moved if rounding spoils the point where it meets the axis" {
+  strip = Rectangle { left: -0.999_999_999_999_999_9, right: 1.0, bottom: -1e-12, top: 1e-12 }
+  parent = survey(z => (z * z - 0.25) * ((z.exp() - 1) / z - 0.05), strip, any_step)
+  expect split(z => (z * z - 0.25) * ((z.exp() - 1) / z - 0.05), parent, any_step, is_real: true)
+      is :parts(low, high)
+    and low.box.right.abs() > 0.1
+    and (low.count, high.count) == (1, 1)
+}
+
+// Rounding gives this function a zero at 5e-9, which only half a walk comes near enough to see.
+test "its parts are walked all round if their halves don't add up" {
+  box = Rectangle { left: 1e-9, right: 1.0, bottom: -1e-4, top: 1e-4 }
+  parent = survey(z => (z - 0.8) * (0.3 - 0.1 - 0.2 + z * z) / (z * z), box, any_step)
+  halves =
+    split(z => (z - 0.8) * (0.3 - 0.1 - 0.2 + z * z) / (z * z), parent, any_step, is_real: true)
+  expect halves is :parts(low, high) and (low.count, high.count) == (0, 1)
+}

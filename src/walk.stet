@@ -19,7 +19,7 @@ const target_strain = 0.7
 
 // A walk begins with a tiny step and speeds up, since a long first step could span whole turns of a
 // fast oscillation and see nothing.
-const first_step_share = 1.0 / 268_435_456.0
+pub const first_step_share = 1.0 / 268_435_456.0
 const starting_steps = 7
 const starting_growth = 8.0
 const usual_growth = 1.5
