@@ -87,3 +87,22 @@ test "the promise loses no zero when the left side or a dividing line passes a 0
     expect_all_found(edit rng, formula, Rectangle { left, right, bottom, top })
   }
 }
+
+// The region's count passes the 0 / 0 in one step. But the sliver that's symmetric about the axis
+// has its whole left side in the rounding error.
+test "a zero isn't lost when a lopsided region's corner is near a 0 / 0" {
+  near = each(3e-8, 5e-8, 1e-7, 2e-7, 5e-7)
+  (bottom, top, im) = each((-near, 20.0, 1.7067310691), (-20.0, near, -1.7067310691))
+  region = Rectangle { left: each(0.0, 1e-9), right: 20.0, bottom, top }
+  plain = zeros.find(s => triangular(s, 20.0) * (s - 3), region, 1e-10) catch problem {
+    expect problem is :zero_or_jump(z) and z.abs() < 1e-7 and near < 1e-7
+    return
+  }
+
+  found = zeros.find(s => triangular(s, 20.0) * (s - 3), region, 1e-10, is_real: true)
+  expect plain.zeros.size == 2 and found.unresolved == []
+  expect found.zeros is [lone, real]
+    and (lone.at - Complex(1.1597294097, im)).abs() <= 1e-10
+    and (real.at - 3).abs() <= 1e-10
+    and real.at.im.bits() == 0
+}
