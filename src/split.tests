@@ -141,3 +141,10 @@ test "its parts are walked all round if their halves don't add up" {
     split(z => (z - 0.8) * (0.3 - 0.1 - 0.2 + z * z) / (z * z), parent, any_step, is_real: true)
   expect halves is :parts(low, high) and (low.count, high.count) == (0, 1)
 }
+
+// Every line leaves the right side as it was, and even steps along that land on its middle.
+test "a part that can't be followed is tried again in other steps" {
+  parent = survey(z => z + 18, Rectangle { ..square, left: -19.0 }, any_step)
+  expect split(z => (z + 18) * (z - 1) / (z - 1), parent, any_step) is :parts(low, high)
+    and (low.count, high.count) == (1, 0)
+}

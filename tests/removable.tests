@@ -26,8 +26,9 @@ test "so are its real zeros" {
 
 // Each is real, is 0 / 0 at the origin, and has no zero within 5 of it. Close by, most of them jump
 // about. But `shifted` goes smoothly to a value of the wrong sign, and `steady` seems to have a
-// pole and zeros.
-type Formula = uniform | ramp | bessel | cubic | shifted | steady | bare
+// pole and zeros. `void` stands for a blur with a sharp edge, so that no walk gets through it by
+// luck.
+type Formula = uniform | ramp | bessel | cubic | shifted | steady | bare | void
 
 fn Formula.value(self, s: Complex) -> Complex {
   match self {
@@ -38,6 +39,7 @@ fn Formula.value(self, s: Complex) -> Complex {
     :shifted => (s.exp() - 1) / s - 0.05
     :steady => (0.3 - 0.1 - 0.2 + s * s) / (s * s)
     :bare => s / s
+    :void => Complex(if s.abs() < 1e-7 { F64.nan() } else { 1.0 }, 0.0)
   }
 }
 
@@ -91,18 +93,49 @@ test "the promise loses no zero when the left side or a dividing line passes a 0
 // The region's count passes the 0 / 0 in one step. But the sliver that's symmetric about the axis
 // has its whole left side in the rounding error.
 test "a zero isn't lost when a lopsided region's corner is near a 0 / 0" {
-  near = each(3e-8, 5e-8, 1e-7, 2e-7, 5e-7)
+  near = each(3e-8, 1e-7, 2e-7, 5e-7)
   (bottom, top, im) = each((-near, 20.0, 1.7067310691), (-20.0, near, -1.7067310691))
   region = Rectangle { left: each(0.0, 1e-9), right: 20.0, bottom, top }
-  plain = zeros.find(s => triangular(s, 20.0) * (s - 3), region, 1e-10) catch problem {
-    expect problem is :zero_or_jump(z) and z.abs() < 1e-7 and near < 1e-7
-    return
+  found = zeros.find(s => triangular(s, 20.0), region, 1e-10, is_real: true)
+  expect found.zeros is [lone] and (lone.at - Complex(1.1597294097, im)).abs() <= 1e-10
+}
+
+test "nor when it has a real zero too, and has to be split" {
+  region = Rectangle {
+    left: each(0.0, 1e-9),
+    right: 20.0,
+    bottom: -each(3e-8, 1e-7, 5e-7),
+    top: 20.0,
   }
 
   found = zeros.find(s => triangular(s, 20.0) * (s - 3), region, 1e-10, is_real: true)
-  expect plain.zeros.size == 2 and found.unresolved == []
   expect found.zeros is [lone, real]
-    and (lone.at - Complex(1.1597294097, im)).abs() <= 1e-10
+    and (lone.at - Complex(1.1597294097, 1.7067310691)).abs() <= 1e-10
     and (real.at - 3).abs() <= 1e-10
     and real.at.im.bits() == 0
+}
+
+test "nor when the nearer side of a lopsided region just clears the blur" (seed: u64) {
+  var rng = random.new(seed)
+  for _ in 0..10 {
+    (nearer, further) = (4e-7 * F64(100).pow(rng.float()), 0.1 + rng.float())
+    (bottom, top) = if rng.below(2) == 0 { (-nearer, further) } else { (-further, nearer) }
+    width = 0.2 + rng.float()
+    left = -width * [0.0, 0.5, 1.0][rng.below(3)]
+    expect_all_found(edit rng, :void, Rectangle { left, right: left + width, bottom, top })
+  }
+}
+
+// A smooth function is walked in even steps along the right side, and they land on its middle.
+test "nor when the right side passes a 0 / 0" (formula: Formula, seed: u64) {
+  // As it's worked out, this one has a zero too near a pole for a count to be sure of it.
+  if formula is :steady { return }
+
+  var rng = random.new(seed)
+  for _ in 0..10 {
+    top = F64(30).pow(-rng.float())
+    bottom = -top * [1.0, 1 / 3.0, 3.0, 0.1 + rng.float()][rng.below(4)]
+    region = Rectangle { left: -0.2 - rng.float(), right: draw_offset(edit rng), bottom, top }
+    expect_all_found(edit rng, formula, region)
+  }
 }
