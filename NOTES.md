@@ -41,7 +41,7 @@
 - The whole region is counted more and more finely until two counts in a row agree. If four don't settle it, the call fails with `unsteady_count`.
 - A negative count for the whole region fails with `poles`. A negative count for a part leaves its parent unresolved, with the reason `pole_inside`.
 - A box is cut across its longer side. The line is tried in seven places, the middle first, before the box is left unresolved.
-- For a real function, a region that reaches further on one side of the real axis is first cut at the mirror image of its nearer side. That line can't be moved, but a zero is only on it if its conjugate is on the boundary.
+- For a real function, a region that reaches further on one side of the real axis is first cut at the mirror image of its nearer side. That line can't be moved, but a zero is only on it if its conjugate is on the boundary. If it would leave just a thin strip along the axis, a box that reaches the left or right side is cut as any other is, so an unresolved box on the axis may be lopsided.
 - A value that's infinite or NaN fails the call only on the region's boundary. A dividing line that meets one is moved. So a 0 / 0 on or beside the boundary does no harm unless a sample of the region's own count lands on it, or in the rounding error round it.
 - No stretch or gap is a single value. A count that's found at just one float is left in a gap.
 - An unresolved gap gives the problem at the lowest value in it that was tried and couldn't be counted, if there's one.

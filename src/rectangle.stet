@@ -87,6 +87,9 @@ internal fn Rectangle.spans_axis(self) -> Bool { @bottom < 0 < @top }
 // Whether it's its own mirror image.
 internal fn Rectangle.is_symmetric(self) -> Bool { @bottom == -@top }
 
+// Whether it spans the real axis, and reaches further on one side of it.
+internal fn Rectangle.is_lopsided(self) -> Bool { @spans_axis() and not @is_symmetric() }
+
 // Cuts a rectangle that spans the real axis so that any part that spans it is symmetric. A lopsided
 // one has just one line that does that. A tall symmetric one is cut along a line and its mirror
 // image, and this returns the middle and upper parts. The middle has no height if that's the axis.
@@ -97,7 +100,7 @@ internal fn Rectangle.cut_symmetrically(self, share: F64) -> (Rectangle, Rectang
     if low.bottom > @bottom {
       @is_folded_into(low, high)
     } else {
-      @is_tiled_by(low, high) and @is_cut_symmetrically(low, high)
+      @is_tiled_by(low, high) and @keeps_pairs_in(low) and @keeps_pairs_in(high)
     }
   }
 
@@ -112,6 +115,19 @@ internal fn Rectangle.cut_symmetrically(self, share: F64) -> (Rectangle, Rectang
   (Rectangle { ..self, bottom: -im, top: im }, Rectangle { ..self, bottom: im })
 }
 
+// Cuts a lopsided rectangle as `cut` does, unless the line would pass between a point and its
+// mirror image. A part that spans the axis is still lopsided.
+internal fn Rectangle.cut_keeping_pairs(self, share: F64) -> (Rectangle, Rectangle)? {
+  proved require @spans_axis()
+
+  claim if result is some((low, high)) {
+    @is_tiled_by(low, high) and @keeps_pairs_in(low) and @keeps_pairs_in(high)
+  }
+
+  (low, high) = try @cut(share)
+  if low.top == @top or low.top > -@bottom or low.top < -@top { (low, high) } else { none }
+}
+
 // Whether a symmetric rectangle is made up of these two and the upper one's mirror image.
 internal spec fn Rectangle.is_folded_into(self, middle: Rectangle, upper: Rectangle) -> Bool {
   @is_symmetric()
@@ -120,12 +136,16 @@ internal spec fn Rectangle.is_folded_into(self, middle: Rectangle, upper: Rectan
     and identical(upper, Rectangle { ..self, bottom: upper.bottom })
 }
 
-internal spec fn Rectangle.is_cut_symmetrically(self, low: Rectangle, high: Rectangle) -> Bool {
-  (low.is_symmetric() or @has_in_excess(low)) and (high.is_symmetric() or @has_in_excess(high))
+// Whether a part holds the mirror image of each of its points, wherever this rectangle does.
+internal spec fn Rectangle.keeps_pairs_in(self, part: Rectangle) -> Bool {
+  part.is_symmetric()
+    or @has_in_excess(part)
+    or (part.spans_axis() and part.bottom == @bottom and part.top >= -@bottom)
+    or (part.spans_axis() and part.top == @top and part.bottom <= -@top)
 }
 
 // Whether a part is on one side of the real axis, with its mirror image beyond this rectangle.
-internal spec fn Rectangle.has_in_excess(self, part: Rectangle) -> Bool {
+spec fn Rectangle.has_in_excess(self, part: Rectangle) -> Bool {
   (part.bottom >= 0 and part.bottom >= -@bottom) or (part.top <= 0 and part.top <= -@top)
 }
 

@@ -1,6 +1,6 @@
 // Divides a region until each of its zeros is located, or is in a box that can't be divided.
 //
-// A real function's zeros mirror each other in the real axis. So its boxes on the axis are kept
+// A real function's zeros mirror each other in the real axis. So its boxes on the axis are made
 // symmetric, and of two that mirror each other, only the upper is searched.
 
 import ./complex { Complex }
@@ -43,7 +43,7 @@ spec fn Task.keeps_pairs(self, region: Rectangle, is_real: Bool) -> Bool {
     return is_real and box.bottom >= 0 and region.encloses(box.conj())
   }
 
-  not is_real or identical(box, region) or box.is_symmetric() or region.has_in_excess(box)
+  not is_real or region.keeps_pairs_in(box)
 }
 
 pub fn search<E>(
@@ -184,13 +184,24 @@ fn polished_zero<E>(
   claim if succeeds and result is some(zero) { was_counted(zero.box, zero.multiplicity) }
   claim if succeeds and result is some(zero) and is_real { is_placed(zero, outer.box) }
 
-  at = try place(try polish(f, outer, tolerance), outer.box, is_real)
+  near = try polish(f, outer, tolerance)
+  home = if is_real and outer.box.is_lopsided() { try part_at(near, outer.box) } else { outer.box }
+  at = try place(near, home, is_real)
 
   // The corners of this box are just within the tolerance.
-  box = outer.box.around(at, 0.68 * tolerance)
+  box = home.around(at, 0.68 * tolerance)
   if not box.is_proper() { return none }
   inner = survey(f, box, inner_pace(region_pace, box), is_real) catch Problem(_) { return none }
   if inner.count == outer.count { zero_at(at, inner, tolerance) } else { none }
+}
+
+// A lopsided box's symmetric part or its excess, whichever holds z. A zero that's confirmed there
+// spares a split, which would have to go along the box's sides again.
+fn part_at(z: Complex, box: Rectangle) -> Rectangle? {
+  proved require box.is_lopsided()
+
+  (low, high) = try box.cut_symmetrically(0.5)
+  if low.contains(z) { low } else { high }
 }
 
 // Reports a box's zeros as one at its center, if it's small enough.
@@ -208,7 +219,7 @@ fn place(near: Complex, box: Rectangle, is_real: Bool) -> Complex? {
 }
 
 spec fn is_placed(zero: Zero, outer: Rectangle) -> Bool {
-  zero.is_real_just_on_axis() and (zero.at.im == 0 or not outer.spans_axis())
+  zero.is_real_just_on_axis() and (zero.at.im == 0 or not (outer.bottom < -zero.at.im < outer.top))
 }
 
 // Reports a box's zeros as one at `at`, if that's near enough to them wherever in the box they are.

@@ -46,8 +46,8 @@ pub type Split =
   | folded(Survey, Survey)
   | refused(Reason)
 
-// For a real function, a part that spans the real axis is always symmetric about it. `is_at_end`
-// says that the box reaches the region's left or right side.
+// For a real function, a box that spans the real axis has no conjugate pair divided between its two
+// parts. `is_at_end` says that the box reaches the region's left or right side.
 pub fn split<E>(
   f: fn(Complex) -> Complex fails E,
   parent: Survey,
@@ -65,7 +65,7 @@ pub fn split<E>(
   }
 
   claim if succeeds and result is :parts(low, high) and is_real and parent.box.spans_axis() {
-    parent.box.is_cut_symmetrically(low.box, high.box)
+    parent.box.keeps_pairs_in(low.box) and parent.box.keeps_pairs_in(high.box)
   }
 
   claim if succeeds and result is :folded(middle, upper) {
@@ -95,13 +95,27 @@ pub fn split<E>(
   var reason = Reason.no_clear_line, pace = inner_pace(region_pace, parent.box)
   is_on_axis = is_real and parent.box.spans_axis()
 
-  // A lopsided region's line can't be moved. But it's the mirror image of a side, and so is as
-  // clear of the zeros as that is. Each new try takes other steps along it.
-  is_fixed = is_on_axis and not parent.box.is_symmetric()
+  // A lopsided box's line can't be moved. But it's the mirror image of a side, and so is as clear
+  // of the zeros as that is.
+  is_lopsided = is_real and parent.box.is_lopsided()
+
+  // That line may leave just a thin strip along the axis, whose ends are sampled far more closely
+  // than the region's sides were, and could lie in the blur round a 0 / 0. So a box that reaches
+  // such a side is cut as any other is.
+  strip_height = 2 * min(parent.box.top, -parent.box.bottom)
+  spares_strip =
+    is_lopsided and is_at_end and strip_height < parent.box.shorter_side() / steps_per_line
+  is_fixed = is_lopsided and not spares_strip
   for moves, share in line_shares {
-    cut = if is_on_axis { parent.box.cut_symmetrically(share) } else { parent.box.cut(share) }
+    cut = if spares_strip {
+      parent.box.cut_keeping_pairs(share)
+    } else if is_on_axis {
+      parent.box.cut_symmetrically(share)
+    } else {
+      parent.box.cut(share)
+    }
+
     (low_box, high_box) = cut else continue
-    if is_fixed and moves > 0 { pace = pace.uneven() }
 
     // Poles just outside can hide two real zeros from a walk along the axis. They'd pass for a
     // pair, and the counts would still add up.
@@ -120,13 +134,20 @@ pub fn split<E>(
 
     // The parts share no samples with each other or with the parent. If they did, their counts
     // would add up however wrong they were.
-    low = if is_along_axis {
-      Survey { ..parent, box: low_box, count: 0 }
-    } else {
-      survey(f, low_box, pace, may_halve) catch Problem(_) { continue }
+    (low, high) = {
+      low_part = if is_along_axis {
+        Survey { ..parent, box: low_box, count: 0 }
+      } else {
+        survey(f, low_box, pace, may_halve)
+      }
+
+      (low_part, survey(f, high_box, pace, may_halve))
+    } catch Problem(_) {
+      // The trouble may be on one of the parent's sides, where the same steps would meet it again.
+      pace = pace.uneven()
+      continue
     }
 
-    high = survey(f, high_box, pace, may_halve) catch Problem(_) { continue }
     is_folded = low_box.bottom > parent.box.bottom
     mirrored_count = if is_folded { high.count } else { 0 }
     if low.count + high.count + mirrored_count == parent.count

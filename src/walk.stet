@@ -19,7 +19,7 @@ const target_strain = 0.7
 
 // A walk begins with a tiny step and speeds up, since a long first step could span whole turns of a
 // fast oscillation and see nothing.
-pub const first_step_share = 1.0 / 268_435_456.0
+const usual_first_step_share = 1.0 / 268_435_456.0
 const starting_steps = 7
 const starting_growth = 8.0
 const usual_growth = 1.5
@@ -58,10 +58,14 @@ pub data Pace {
   resolution: F64 = 2.0,
   // It also gives up where it would need a step shorter than this.
   min_step: F64 = 0.0,
+  // The first step is this share of the walk's size.
+  first_step_share: F64 = usual_first_step_share,
 }
 
-// A little finer, so that steps which divided a line evenly now pass over the points that they hit.
-pub fn Pace.uneven(self) -> Pace { Pace { ..self, fineness: @fineness * 1.137 } }
+// A little finer, from the first step on, so that steps now pass over the points that they hit.
+pub fn Pace.uneven(self) -> Pace {
+  Pace { ..self, fineness: @fineness * 1.137, first_step_share: @first_step_share / 1.137 }
+}
 
 // Only the floats themselves can force a step that's longer than `max_step` or `pair_gap`.
 fn Pace.shortest_step(self, at: Complex) -> F64 {
@@ -113,7 +117,7 @@ pub fn Walk.start<E>(f: fn(Complex) -> Complex fails E, at: Complex, size: F64, 
     size,
     at,
     logarithm: sample(f, at),
-    next_length: size * first_step_share,
+    next_length: size * pace.first_step_share,
   }
 }
 

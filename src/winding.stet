@@ -4,7 +4,7 @@
 import ./complex { Complex }
 import ./problem { Problem }
 import ./rectangle { Rectangle }
-import ./walk { Pace, Turns, Walk, first_step_share, steps_per_line, whole_turns }
+import ./walk { Pace, Turns, Walk, steps_per_line, whole_turns }
 
 // The whole region's boundary has to keep further from a zero than a later walk needs to, since
 // the boxes inside will go along it again.
@@ -60,7 +60,7 @@ pub fn survey<E>(
   // Half a walk has to sample the real axis, where a formula such as (1 - e^-s) / s may be 0 / 0,
   // or just rounding error. That can lead smoothly to a wrong value, but only by the tiniest steps.
   // A whole walk can pass over the place.
-  half_pace = Pace { ..pace, min_step: box.height() * first_step_share }
+  half_pace = Pace { ..pace, min_step: box.height() * pace.first_step_share }
   walk_half(f, box, half_pace) catch Problem(_) { walk_round(f, box, pace.uneven()) }
 }
 
