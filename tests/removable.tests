@@ -1,9 +1,11 @@
 // Formulas that are 0 / 0 at a point, as those of spread delays are at the origin. They're NaN
 // there, and nothing but rounding error close by.
 
+import math { pi }
 import random
-import zeros { Complex, Rectangle }
+import zeros { Complex, Interval, Rectangle, Span }
 import ./helpers { expect_listed, expect_located, expect_mirrored, product, with_conjugates }
+import ./sweeps { Setup, counts, crossing, expect_gap }
 
 // Feedback through a delay that's spread from 1 to 2 with a triangular weight.
 fn triangular(s: Complex, gain: F64) -> Complex {
@@ -138,4 +140,22 @@ test "nor when the right side passes a 0 / 0" (formula: Formula, seed: u64) {
     region = Rectangle { left: -0.2 - rng.float(), right: draw_offset(edit rng), bottom, top }
     expect_all_found(edit rng, formula, region)
   }
+}
+
+fn expect_pair_enters(spans: [Span], value: F64, re: F64, frequency: F64) {
+  expect counts(spans) == [0, 2] and spans.size == 3
+  expect_gap(spans[1], value, [crossing(re, -frequency, 1), crossing(re, frequency, 1)])
+}
+
+test "a sweep places its crossings when the middle of a side is 0 / 0" {
+  region = Rectangle { left: 0.0, right: 10.0, bottom: -10.0, top: 10.0 }
+  setup = Setup { region, range: Interval { from: 1.0, to: 10.0 } }
+  expect_pair_enters(setup.sweep((s, p) => s + p * (1 - (-s).exp()) / s), pi * pi / 2, 0.0, pi)
+}
+
+test "so it does when that's in the rounding error beside one" {
+  (left, value) = each((0.0, 2.4526335019), (1e-9, 2.4526335067))
+  region = Rectangle { left, right: 20.0, bottom: -20.0, top: 20.0 }
+  setup = Setup { region, range: Interval { from: 1.0, to: 20.0 } }
+  expect_pair_enters(setup.sweep(triangular), value, left, 1.1796427634)
 }
