@@ -4,7 +4,9 @@
 import math { pi }
 import random
 import zeros { Complex, Interval, Rectangle, Span }
-import ./helpers { expect_listed, expect_located, expect_mirrored, product, with_conjugates }
+import ./helpers {
+  expect_listed, expect_located, expect_mirrored, product, square, with_conjugates,
+}
 import ./sweeps { Setup, counts, crossing, expect_gap }
 
 // Feedback through a delay that's spread from 1 to 2 with a triangular weight.
@@ -158,4 +160,48 @@ test "so it does when that's in the rounding error beside one" {
   region = Rectangle { left, right: 20.0, bottom: -20.0, top: 20.0 }
   setup = Setup { region, range: Interval { from: 1.0, to: 20.0 } }
   expect_pair_enters(setup.sweep(triangular), value, left, 1.1796427634)
+}
+
+// A point of the square's boundary, this share of the way along a side.
+fn on_side(side: Int, share: F64) -> Complex {
+  Complex(2 * share - 1, -1.0) * Complex.i().powi(side)
+}
+
+// The 0 / 0 is at a simple share of a side, where the side is first cut, near a corner or anywhere.
+test "a 0 / 0 that counting copes with doesn't stop a crossing from being placed" (
+  formula: Formula,
+  seed: u64,
+) {
+  if formula is :steady { return }  // Counting doesn't always cope with it, as above.
+
+  var rng = random.new(seed)
+  tiny = F64(10).pow(-1 - 8 * rng.float())
+  share = [0.5, 0.5, 0.25, 0.75, 0.437, 0.563, tiny, 1 - tiny, rng.float()][rng.below(9)]
+  side = rng.below(4)
+  hole = on_side(side, share) + Complex.i().powi(side + 1) * draw_offset(edit rng)
+  place = on_side(rng.below(4), [0.0, 0.5, rng.float()][rng.below(3)])
+  if (place - hole).abs() < 0.01 { return }
+
+  value = 0.2 + 0.6 * rng.float()
+  setup = Setup {
+    region: square(1.0),
+    range: Interval { from: 0.0, to: 1.0 },
+    place_tolerance: [1e-6, F64(10).pow(-1 - 10 * rng.float())][rng.below(2)],
+    max_step: [none, some(F64.infinity()), some(0.125)][rng.below(3)],
+    max_parameter_step: 0.5,
+  }
+
+  spans =
+    setup.sweep((z, p) => (z - place * (1 + p - value)) * formula.value((z - hole) * (1 + p / 2)))
+
+  // Counting doesn't cope if one of its own samples lands in the blur.
+  for span in spans {
+    if span.kind is :unresolved(:uncountable(:zero_or_jump(z) | :not_finite(z)))
+        and (z - hole).abs() < 1e-3 {
+      return
+    }
+  }
+
+  expect counts(spans) == [1, 0] and spans.size == 3
+  expect_gap(spans[1], value, [crossing(place.re, place.im, -1)], setup.place_tolerance)
 }
