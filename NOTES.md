@@ -33,6 +33,7 @@
 26. With that promise, locating hundreds of pairs takes at most two thirds of the calls that it takes without.
 27. When I don't say that my function is real, rules 23 to 26 change no answer and no cost.
 28. Truly saying that my function is real never loses a zero that's located without it, where the function is accurate near that zero.
+29. A 0 / 0 at one point of the boundary, which counting copes with, doesn't stop a sweep from placing crossings elsewhere.
 
 ## Other rules
 - Zeros are listed by real part, and then by imaginary part. Unless I say that my function is real, rounding decides the order of a conjugate pair. Unresolved boxes are in no set order.

@@ -66,8 +66,40 @@ pub fn locate_crossings<E>(
     found.sum(each => each.change) == change and are_well_listed(found, region)
   }
 
+  // The ring samples the middle of each side, and closely round each corner, where a count may pass
+  // over a 0 / 0. Quarters are walked much as a count is, and their cuts can be moved.
+  if tally_all(f, region, ring(region, tolerance), gap, change, pace) is some(tallies)
+      and narrow_down(f, region, tallies, gap, tolerance, pace) is some(crossings) {
+    return crossings
+  }
+
+  for share in cut_shares[1..] {
+    tallies = tally_all(f, region, quarters(region, share), gap, change, pace) else continue
+    return narrow_down(f, region, tallies, gap, tolerance, pace)
+  }
+
+  none
+}
+
+// Divides pieces of the boundary until each crossing is in one that's small enough.
+fn narrow_down<E>(
+  f: fn(Complex, F64) -> Complex fails E,
+  region: Rectangle,
+  tallies: [Tally],
+  gap: Interval,
+  tolerance: F64,
+  pace: Pace,
+) -> List<Crossing>? fails E {
+  proved require every each in tallies { region.has_on_boundary(each.piece.middle) }
+
+  spec change = tallies.sum(each => each.change)
+
+  claim if succeeds and result is some(found) {
+    found.sum(each => each.change) == change and are_well_listed(found, region)
+  }
+
   var crossings = List<Crossing>()
-  var pending = try tally_boundary(f, region, gap, change, tolerance, pace)
+  var pending = copy tallies
   while pending.pop() is some(next) {
     invariant crossings.sum(each => each.change) + pending.sum(each => each.change) == change
     invariant every each in crossings { each.change != 0 and region.has_on_boundary(each.at) }
@@ -93,14 +125,14 @@ pub fn locate_crossings<E>(
   crossings
 }
 
-// Tallies the whole boundary in pieces. The cuts are moved if one is too near a crossing, or if the
-// pieces don't add up to `change`.
-fn tally_boundary<E>(
+// Tallies the pieces of the whole boundary. Returns none if one can't be followed, as when a cut is
+// too near a crossing, or if they don't add up to `change`.
+fn tally_all<E>(
   f: fn(Complex, F64) -> Complex fails E,
   region: Rectangle,
+  pieces: [Piece],
   gap: Interval,
   change: Int,
-  tolerance: F64,
   pace: Pace,
 ) -> List<Tally>? fails E {
   claim if succeeds and result is some(tallies) {
@@ -108,25 +140,20 @@ fn tally_boundary<E>(
       and every each in tallies { region.has_on_boundary(each.piece.middle) }
   }
 
-  for share in cut_shares {
-    pieces = ring(region, tolerance, share)
-    var tallies = List<Tally>(), total = 0
-    for piece in pieces {
-      invariant total == tallies.sum(each => each.change)
-      invariant every each in tallies { region.has_on_boundary(each.piece.middle) }
+  var tallies = List<Tally>(), total = 0
+  for piece in pieces {
+    invariant total == tallies.sum(each => each.change)
+    invariant every each in tallies { region.has_on_boundary(each.piece.middle) }
 
-      next = tally(f, region, piece, gap, pace) else break
-      total += next.change
-      tallies.push(next)
-    }
-
-    if tallies.size == pieces.size and total == change { return tallies }
+    next = try tally(f, region, piece, gap, pace)
+    total += next.change
+    tallies.push(next)
   }
 
-  none
+  if total == change { tallies } else { none }
 }
 
-// Tallies a piece's two parts, and moves the cut between them in the same way.
+// Tallies a piece's two parts, and moves the cut between them if that fails in the same ways.
 fn tally_parts<E>(
   f: fn(Complex, F64) -> Complex fails E,
   region: Rectangle,
@@ -153,9 +180,9 @@ fn tally_parts<E>(
 
 // The whole boundary, as a tiny piece round each corner and a straight one along each side. That
 // way no cut is at a corner, where it would split a crossing or run into it.
-fn ring(region: Rectangle, tolerance: F64, share: F64) -> [Piece; 8] {
-  across = share * min(tolerance, region.width() / 2)
-  up = share * min(tolerance, region.height() / 2)
+fn ring(region: Rectangle, tolerance: F64) -> [Piece; 8] {
+  across = cut_shares[0] * min(tolerance, region.width() / 2)
+  up = cut_shares[0] * min(tolerance, region.height() / 2)
   [a, b, c, d] = region.corners()
   at_a = Piece { from: Complex(a.re, a.im + up), middle: a, to: Complex(a.re + across, a.im) }
   at_b = Piece { from: Complex(b.re - across, b.im), middle: b, to: Complex(b.re, b.im + up) }
@@ -173,21 +200,51 @@ fn ring(region: Rectangle, tolerance: F64, share: F64) -> [Piece; 8] {
   ]
 }
 
+// The whole boundary, as a piece round each corner that reaches to a cut in each side.
+fn quarters(region: Rectangle, share: F64) -> [Piece; 4] {
+  re = region.left + region.width() * share
+  im = region.bottom + region.height() * share
+  [a, b, c, d] = region.corners()
+  [
+    Piece { from: Complex(a.re, im), middle: a, to: Complex(re, a.im) },
+    Piece { from: Complex(re, b.im), middle: b, to: Complex(b.re, im) },
+    Piece { from: Complex(c.re, im), middle: c, to: Complex(re, c.im) },
+    Piece { from: Complex(re, d.im), middle: d, to: Complex(d.re, im) },
+  ]
+}
+
 fn Piece.straight(from: Complex, to: Complex) -> Piece {
   Piece { from, middle: Rectangle.between(from, to).center(), to }
 }
 
-// Cuts a straight piece in two. Opposite sides are cut at the same places, though they run opposite
-// ways, so that crossings which face each other are listed in their true order.
+// Cuts a piece in two, across its longer leg if it turns a corner.
 fn Piece.cut(self, share: F64) -> (Piece, Piece)? {
   claim if result is some((first, second)) {
     first.most_pieces() + second.most_pieces() < @most_pieces()
   }
 
-  if @from.re != @to.re and @from.im != @to.im { return none }
-  (low, _) = try Rectangle.between(@from, @to).cut(share)
-  at = Complex(low.right, low.top)
-  (Piece.straight(@from, at), Piece.straight(at, @to))
+  if @from.re == @to.re or @from.im == @to.im {
+    at = try cut_point(@from, @to, share)
+    return (Piece.straight(@from, at), Piece.straight(at, @to))
+  }
+
+  // It always is, but the proof that the cuts come to an end needs to know.
+  if not Rectangle.between(@from, @to).contains(@middle) { return none }
+
+  if (@middle - @from).abs() >= (@to - @middle).abs() {
+    at = try cut_point(@from, @middle, share)
+    (Piece.straight(@from, at), Piece { ..self, from: at })
+  } else {
+    at = try cut_point(@middle, @to, share)
+    (Piece { ..self, to: at }, Piece.straight(at, @to))
+  }
+}
+
+// Where to cut a straight line. Opposite sides are cut at the same places, though they run opposite
+// ways, so that crossings which face each other are listed in their true order.
+fn cut_point(from: Complex, to: Complex, share: F64) -> Complex? {
+  (low, _) = try Rectangle.between(from, to).cut(share)
+  Complex(low.right, low.top)
 }
 
 // Whether it's in the region, with its middle on the boundary. This is checked before each walk,

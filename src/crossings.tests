@@ -57,3 +57,17 @@ test "nothing is placed if the change is wrong, the tolerance too fine or the fu
   expect locate((z, p) => z - at * p, -1, 1e-20) is none
   expect locate((z, p) => if p < 1 { z - at * 0.9 } else { z - at * 1.1 }, -1) is none
 }
+
+// The 0 / 0 is in the middle of the left side, so the boundary is tallied in quarters.
+test "quarters find a corner's crossing, and those that cancel or face each other" {
+  corner = square.corners()[each(0..4)]
+  found = locate((z, p) => (z - corner * p).powi(2) * (z + 1) / (z + 1), -2)
+  expect found == [Crossing { at: corner, change: -2 }]
+
+  (near, far) = (Complex(1.0, -0.6), Complex(1.0, -0.5))
+  found_both = locate((z, p) => (z - near * p) * (z - far / p) * (z + 1) / (z + 1), 0)
+  expect_near(found_both, [(near, -1), (far, 1)])
+
+  expect locate((z, p) => ((z - 0.3).powi(2) + p) * (z + 1) / (z + 1), -2) is some([low, high])
+    and (low.at.im, high.at.im) == (-1.0, 1.0)
+}
