@@ -135,6 +135,8 @@ fn tally_all<E>(
   change: Int,
   pace: Pace,
 ) -> List<Tally>? fails E {
+  require pieces.size <= 8  // So their total can't overflow.
+
   claim if succeeds and result is some(tallies) {
     tallies.sum(each => each.change) == change
       and every each in tallies { region.has_on_boundary(each.piece.middle) }

@@ -219,11 +219,14 @@ fn place(near: Complex, box: Rectangle, is_real: Bool) -> Complex? {
 }
 
 spec fn is_placed(zero: Zero, outer: Rectangle) -> Bool {
-  zero.is_real_just_on_axis() and (zero.at.im == 0 or not (outer.bottom < -zero.at.im < outer.top))
+  is_alone = outer.is_lopsided() and not (outer.bottom < -zero.at.im < outer.top)
+  zero.is_real_just_on_axis() and (zero.at.im == 0 or not outer.spans_axis() or is_alone)
 }
 
 // Reports a box's zeros as one at `at`, if that's near enough to them wherever in the box they are.
 fn zero_at(at: Complex, counted: Survey, tolerance: F64) -> Zero? {
+  claim if result is some(zero) { zero.is_precise(tolerance) }
+
   if not (counted.box.contains(at) and counted.box.is_within(tolerance, at)) { return none }
   Zero { at, multiplicity: counted.count, box: counted.box }
 }
