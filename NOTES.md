@@ -1,8 +1,7 @@
 # Notes
 
 ## Open questions about the spec
-- **For a real function, may a pair that's within the tolerance of the real axis be given as one real zero?** It's taken that it may, with their total multiplicity. Rule 13 allows that, and rounded values can't tell such a pair from a repeated real zero, which has to be exactly real.
-- **Does rule 26 cover a search whose calls mostly go elsewhere than on pairs?** It's taken not to. The region is counted just as before, which rules 9 and 25 need, and a zero whose conjugate is outside costs what it did. For s + 2e^(-s) from -1000i to 2000i, with 159 pairs and 160 lone zeros, it takes 73% of the calls.
+None.
 
 ## Rules that must always hold
 1. No zero that was counted goes missing: the multiplicities and the counts of the unresolved boxes add up exactly to the count for the whole region.
@@ -27,10 +26,10 @@
 20. Crossings at the same value share a gap, so a conjugate pair never leaves a stretch between its two.
 21. A value at which the rectangle can't be counted doesn't fail a sweep. It gives an unresolved gap, with counting's problem. The stretches beside it reach to within the parameter's tolerance of such values, as far as rounding allows.
 22. A bad range, rectangle, tolerance or step limit fails a sweep before my function is called, and the failure says which. If my function fails, so does the sweep.
-23. When I say that my function is real, a real zero has an imaginary part of exactly 0, which isn't negative zero. That goes for a repeated one too.
+23. When I say that my function is real, a real zero has an imaginary part of exactly 0, which isn't negative zero. That goes for a repeated one too, and a pair that's within the tolerance of the axis may come back as one repeated real zero.
 24. The two zeros of a conjugate pair then have the very same real part and multiplicity, and exactly opposite imaginary parts. They're separate entries, and the lower comes before the upper. My rectangle needn't be symmetric, and a zero whose conjugate is outside it is given alone.
 25. That my function is real is my promise, and isn't checked. It doesn't change the count, the failures or what a step limit does.
-26. With that promise, locating hundreds of pairs takes at most two thirds of the calls that it takes without.
+26. With that promise, locating hundreds of pairs in a rectangle that's symmetric about the real axis takes at most two thirds of the calls that it takes without. That doesn't cover the rectangle's own count, and a lopsided rectangle may save little.
 27. When I don't say that my function is real, rules 23 to 26 change no answer and no cost.
 28. Truly saying that my function is real never loses a zero that's located without it, where the function is accurate near that zero.
 29. A 0 / 0 at one point of the boundary, which counting copes with, doesn't stop a sweep from placing crossings elsewhere.

@@ -51,7 +51,8 @@ It prints:
 - **A real zero has an imaginary part of exactly 0,** which isn't negative zero, even if it's repeated.
 - **The two zeros of a pair have the very same real part and multiplicity, and exactly opposite imaginary parts.** They're separate entries in the usual order, so the lower comes first. The region needn't be symmetric, and a zero whose conjugate is outside it is given alone.
 - As always, zeros within the tolerance of one point may be given as one. So a pair that near the axis may come back as one repeated real zero.
-- Hundreds of pairs take at most two thirds of the calls. The 159 pairs of s + 2e^(-s) on -8 to 3 by -1000i to 1000i take about 57,000, in place of 104,528. Nothing is saved on a zero whose conjugate is outside, or on the region's own count, so the saving is less where those are much of the work.
+- **In a region that's symmetric about the real axis, locating hundreds of pairs takes at most two thirds of the calls.** That doesn't cover the region's own count, which costs the same as ever. The 159 pairs of s + 2e^(-s) on -8 to 3 by -1000i to 1000i take about 57,000 in all, in place of 104,528.
+- **A lopsided region may save little,** or even cost a little more. The 207 pairs of cos s - 2 on -1 to 1300 take 63% of the calls from -2i to 2i, but 79% from -2i to 4i.
 - The count, the failures and `max_step` are as they are without the promise.
 - **The promise isn't checked.** Zeros below the axis are mostly inferred from those above, so a function that isn't real can get wrong zeros with no warning.
 

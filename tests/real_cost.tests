@@ -1,6 +1,8 @@
 // What it saves to say that a function is real.
 
+import math { tau }
 import zeros { Complex, Rectangle }
+import ./helpers { expect_mirrored, with_conjugates }
 
 data Cost { real_calls: Int, plain_calls: Int }
 
@@ -77,4 +79,17 @@ test "a third is saved for a row of pairs along the axis, however near it they a
 test "a third is saved with real zeros between the pairs" {
   region = Rectangle { left: -1.0, right: 1255.0, bottom: -3.0, top: 3.0 }
   expect cost_of(z => (z.cos() - 2) * (z / 2).cos(), region, 200).saves_a_third()
+}
+
+// Each pair is at a multiple of 2 pi.
+test "a row of pairs saves a third in a symmetric region, and costs no more in a lopsided one" {
+  top = each(2.0, 4.0)
+  region = Rectangle { left: -1.0, right: 1300.0, bottom: -2.0, top }
+  found = zeros.find(s => s.cos() - 2, region, 1e-10, is_real: true)
+  upper = List.filled_by(207, k => Complex(tau * F64(k), F64(2).acosh()))
+  expect found.unresolved == []
+  expect_mirrored(found, with_conjugates(upper), 1e-10)
+
+  cost = cost_of(s => s.cos() - 2, region, 207)
+  expect if top == 2 { cost.saves_a_third() } else { cost.real_calls <= cost.plain_calls }
 }
