@@ -1,7 +1,7 @@
 # Notes
 
 ## Open questions about the spec
-None.
+- **Does rule 28 cover a zero that the search without the promise only locates by luck?** It's taken not to. The two searches take different samples, so where samples decide the answer, either can lose a zero that the other finds. That happens when a step limit is too large for the poles nearby, when a box's corner is at the very edge of the rounding error round a 0 / 0, or when the tolerance is within a few floats.
 
 ## Rules that must always hold
 1. No zero that was counted goes missing: the multiplicities and the counts of the unresolved boxes add up exactly to the count for the whole region.

@@ -54,6 +54,7 @@ It prints:
 - **In a region that's symmetric about the real axis, locating hundreds of pairs takes at most two thirds of the calls.** That doesn't cover the region's own count, which costs the same as ever. The 159 pairs of s + 2e^(-s) on -8 to 3 by -1000i to 1000i take about 57,000 in all, in place of 104,528.
 - **A lopsided region may save little,** or even cost a little more. The 207 pairs of cos s - 2 on -1 to 1300 take 63% of the calls from -2i to 2i, but 79% from -2i to 4i.
 - The count, the failures and `max_step` are as they are without the promise.
+- A true promise doesn't lose a zero that's located without it, if `f` is accurate near that zero. The two searches take different samples, though. So either may do better by luck where the advice below isn't kept, as when `max_step` is too large for the poles nearby.
 - **The promise isn't checked.** Zeros below the axis are mostly inferred from those above, so a function that isn't real can get wrong zeros with no warning.
 
 ## Sweeping a parameter
@@ -101,7 +102,7 @@ Each `Span` has its ends, `from` and `to`. Stretches and gaps alternate, in risi
 **Any count that holds for at least 1/500 of the range appears as a stretch. Crossings that cancel within less, and a zero that only touches the boundary, may go unseen.** So may a shorter run of values that can't be counted. Pass `max_parameter_step` to put another length in place of that one, as in `max_parameter_step: 0.0004`. A larger one is cheaper.
 
 - A sweep costs about 510 counts, or one for each `max_parameter_step` of the range, and some 30 more for each gap. That's typically one to three million calls of `f`. All that's said of counting below holds at every value, and `max_step` is passed on to it.
-- The values right beside a crossing can't be counted. If they take up nearly all of `parameter_tolerance`, its gap is `:uncountable`. That happens to a zero that crosses very slowly or that rounding blurs, and a larger tolerance resolves it. A `place_tolerance` that's too fine can give that reason too.
+- The values right beside a crossing can't be counted. If they take up nearly all of `parameter_tolerance`, its gap is `:uncountable`. That happens to a zero that crosses very slowly for the region's size, or that rounding blurs, and a larger tolerance resolves it. A `place_tolerance` that's too fine can give that reason too.
 - A sweep only fails if `f` does, or with a `Problem` that names a bad argument.
 
 ## Getting good answers
@@ -110,6 +111,7 @@ Each `Span` has its ends, `from` and `to`. Stretches and gaps alternate, in risi
 - **Rounding blurs repeated zeros.** Where `f` cancels, as `1 - cos z` does, a zero of multiplicity m can only be located to about 16/m digits. With a finer tolerance it comes back as a small unresolved box. So does one that's repeated until `f` underflows, and any zero if the tolerance is below about 1e-14 of its distance from the origin.
 - **A simple zero is on the boundary if its distance from it is under 1e-15 times the region's longer side.** That holds at the origin too, with or without `max_step`. The call fails, and a sweep gives an unresolved gap for as long as the zero rests there. One that's over 1e-12 times the longer side away is counted, unless it's within about 1e-13 times its own distance from the origin, where the floats are too coarse. In between, either may happen.
 - **Keep the boundary out of any wider blur, which can still be miscounted.** The call nearly always fails there, but a steady rounding error can move a zero across the boundary unnoticed, or just out of its unresolved box.
+- **A formula may be 0 / 0 at a point of the boundary,** as (1 - e^(-s)) / s is at the origin. Counting nearly always passes over it, and `find` and `sweep` then do too. It fails if a sample lands on the point, or in the rounding error round it. Corners are always sampled, and so are the ends of a dividing line, so now and then a box with a corner at the very edge of that error is left unresolved.
 
 ## Poles just outside
 With no `max_step`, **a simple zero inside, with a simple pole outside, is counted and located if the two are at least 1/10,000 of the region's longer side apart.** That holds on every side and at every scale. So on 0 to 10 by -10i to 10i, a lightly damped mode's pole can't hide an unstable zero that's 0.002 or more from it. As always, the call fails if either is on the boundary.
@@ -167,8 +169,9 @@ These are only tested too:
 - That a call succeeds when it should, that zeros get resolved, and that lines move away from them.
 - That a zero or a pole on the boundary fails the call, and that the point it gives is near that one. Rounding in `f` can defeat this, if it blurs a zero by more than 1e-15 times the longer side.
 - That a bad region or step limit fails the call, and so does a failure of `f`.
+- The limits of 1e-15 and 1e-12 for a zero near the boundary, and that a 0 / 0 there is passed over.
 - The rule for poles just outside, and what it costs.
-- With `is_real`, that a true real zero gets a box that the axis runs through, that a mirrored box holds what's reported, that the failures are the same, and what it saves.
+- With `is_real`, that a true real zero gets a box that the axis runs through, that a mirrored box holds what's reported, that the failures are the same, that no zero is lost, and what it saves.
 - That rounding errors don't slow `find` or `count` to a crawl. They can slow a sweep, if a zero rests so near the boundary that counting only sometimes fails.
 - That a stretch's count is the one that `count` gives, at its ends and between them, and that a sweep sees each count that holds for long enough.
 - That gaps get resolved, that a crossing is near a true one and has its multiplicity, and that crossings at one value share a gap.
