@@ -73,7 +73,7 @@ pub fn expect_mirrored(found: Findings, roots: [Complex], tolerance: F64) {
 }
 
 // Expects just these zeros of a real function, given to ten decimals and in order, with their
-// multiplicities.
+// multiplicities. Two that are listed as conjugates have to be exact ones.
 pub fn expect_listed(found: Findings, listed: [(F64, F64, Int)]) {
   expect found.count == listed.sum(((_, _, multiplicity)) => multiplicity)
   expect found.unresolved == [] and found.zeros.size == listed.size
@@ -82,6 +82,8 @@ pub fn expect_listed(found: Findings, listed: [(F64, F64, Int)]) {
     expect (zero.at.re - re).abs() <= 0.5e-10 and (zero.at.im - im).abs() <= 0.5e-10
     expect zero.multiplicity == multiplicity
     if im == 0 { expect zero.at.im.bits() == 0 }
-    if im > 0 { expect found.zeros[i - 1].at == zero.at.conj() }
+    if im > 0 and listed.has((re, -im, multiplicity)) {
+      expect found.zeros[i - 1].at == zero.at.conj()
+    }
   }
 }

@@ -25,6 +25,18 @@ test "the modes that only decay are exactly real" {
   ])
 }
 
+test "a lopsided region gives a mode alone if its conjugate is outside" {
+  (bottom, top, lone) = each((-10.0, 15.0, 13.8370198026), (-15.0, 10.0, -13.8370198026))
+  region = Rectangle { left: -5.0, right: 1.0, bottom, top }
+  expect_listed(zeros.find(s => s + 0.2 * (-s).exp(), region, 1e-10, is_real: true), [
+    (-4.2825226903, lone, 1),
+    (-3.7223204849, -7.3872302106, 1),
+    (-3.7223204849, 7.3872302106, 1),
+    (-2.5426413578, 0.0, 1),
+    (-0.2591711018, 0.0, 1),
+  ])
+}
+
 test "the sine's zeros are exactly real" {
   region = Rectangle { left: -10.0, right: 10.0, bottom: -1.0, top: 1.0 }
   found = zeros.find(z => z.sin(), region, 1e-10, is_real: true)
