@@ -10,6 +10,7 @@ must terminate
 import ./src/complex
 import ./src/crossings
 import ./src/findings
+import ./src/interval
 import ./src/problem
 import ./src/rectangle
 import ./src/search
@@ -25,7 +26,7 @@ pub type Findings = findings.Findings
 pub type Zero = findings.Zero
 pub type Unresolved = findings.Unresolved
 pub type Reason = split.Reason
-pub type Interval = crossings.Interval
+pub type Interval = interval.Interval
 pub type Span = spans.Span
 pub type SpanKind = spans.SpanKind
 pub type Crossing = crossings.Crossing

@@ -62,11 +62,6 @@ pub fn Complex.is_finite(self) -> Bool { @re.is_finite() and @im.is_finite() }
 
 pub fn Complex.abs(self) -> F64 { @re.hypot(@im) }
 
-// How far apart the floats are here, or up to twice that.
-internal fn Complex.float_spacing(self) -> F64 {
-  F64.epsilon() * max(@larger_part(), F64.smallest_normal())
-}
-
 // The angle from the positive real axis, from -pi to pi.
 pub fn Complex.arg(self) -> F64 { @im.atan2(@re) }
 

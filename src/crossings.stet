@@ -7,22 +7,12 @@
 
 import ./complex { Complex }
 import ./findings { may_precede }
+import ./floats { floats_between }
+import ./interval { Interval }
 import ./problem { Problem }
 import ./rectangle { Rectangle }
-import ./walk { Pace, Turns, Walk, floats_between, log_change, whole_turns }
+import ./walk { Pace, Turns, Walk, log_change, whole_turns }
 import ./winding { pair_gap_share }
-
-// The values of a real parameter from `from` up to `to`.
-pub data Interval { from: F64, to: F64 }
-
-// This much of its length, which may itself be too long for a float.
-internal fn Interval.share(self, share: F64) -> F64 {
-  length = @to - @from
-  if length.is_finite() { length * share } else { @to * share - @from * share }
-}
-
-// The spacing of the floats where it's widest, or up to twice that.
-internal fn Interval.float_spacing(self) -> F64 { Complex(@from, @to).float_spacing() }
 
 // Zeros cross the boundary near `at`, as the parameter rises. `change` is how many, and is negative
 // if they leave.

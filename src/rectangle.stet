@@ -1,6 +1,7 @@
 // Rectangles in the complex plane, with sides parallel to the axes.
 
 import ./complex { Complex }
+import ./floats { rank, spacing_at }
 
 // The points whose real part is from `left` to `right`, and imaginary part from `bottom` to `top`.
 pub data Rectangle { left: F64, right: F64, bottom: F64, top: F64 }
@@ -48,7 +49,7 @@ internal fn Rectangle.shorter_side(self) -> F64 { min(@width(), @height()) }
 
 // The spacing of the floats where it's widest.
 internal fn Rectangle.float_spacing(self) -> F64 {
-  max(Complex(@left, @bottom).float_spacing(), Complex(@right, @top).float_spacing())
+  max(spacing_at(Complex(@left, @bottom)), spacing_at(Complex(@right, @top)))
 }
 
 // Cuts across the longer side, this share of the way along it, and returns the left and right or
@@ -195,11 +196,6 @@ internal proof fn tiles_share_cells(box: Rectangle, low: Rectangle, high: Rectan
 internal proof fn fold_leaves_cells(box: Rectangle, middle: Rectangle, upper: Rectangle) {
   require box.has_area(), box.is_folded_into(middle, upper)
   claim middle.cells() >= 0 and middle.cells() + upper.cells() < box.cells()
-}
-
-// Numbers the floats in order. The two zeros are equal, so they get the same number.
-internal spec fn rank(x: F64) -> Int {
-  if x == 0 { F64(0).ordered_bits() } else { x.ordered_bits() }
 }
 
 internal spec fn Rectangle.has_area(self) -> Bool { @left < @right and @bottom < @top }

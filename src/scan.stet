@@ -2,9 +2,10 @@
 // changes.
 
 import ./complex { Complex }
-import ./crossings { Interval }
+import ./floats { rank }
+import ./interval { Interval }
 import ./problem { Problem }
-import ./rectangle { Rectangle, rank }
+import ./rectangle { Rectangle }
 import ./walk { Turns }
 import ./winding { survey_region }
 

@@ -1,6 +1,7 @@
 // What a sweep returns, and the rules that it's proved to meet.
 
-import ./crossings { Crossing, Interval, are_well_listed }
+import ./crossings { Crossing, are_well_listed }
+import ./interval { Interval }
 import ./problem { Problem }
 import ./rectangle { Rectangle }
 import ./scan { was_counted_at }

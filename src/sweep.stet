@@ -2,7 +2,8 @@
 // between them.
 
 import ./complex { Complex }
-import ./crossings { Interval, are_well_listed, locate_crossings }
+import ./crossings { are_well_listed, locate_crossings }
+import ./interval { Interval }
 import ./problem { Problem }
 import ./rectangle { Rectangle }
 import ./scan { Run, scan }

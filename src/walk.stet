@@ -4,8 +4,9 @@
 
 import math { tau }
 import ./complex { Complex }
+import ./floats { floats_between, spacing_at }
 import ./problem { Problem }
-import ./rectangle { Rectangle, rank }
+import ./rectangle { Rectangle }
 
 // The most that the logarithm may change in one step. It's well short of half a turn.
 const change_limit = 0.8
@@ -69,7 +70,7 @@ pub fn Pace.uneven(self) -> Pace {
 
 // Only the floats themselves can force a step that's longer than `max_step` or `pair_gap`.
 fn Pace.shortest_step(self, at: Complex) -> F64 {
-  spacing = at.float_spacing()
+  spacing = spacing_at(at)
   usual = max(@resolution * spacing, @min_step)
   max(min(usual, min(@max_step, @pair_gap)), spacing)
 }
@@ -187,11 +188,6 @@ pub fn Walk.go_to<E>(
     previous = step
     if next == stop { stop = end }
   }
-}
-
-// How many floats there are to pass, across and up or down.
-pub spec fn floats_between(a: Complex, b: Complex) -> Int {
-  (rank(a.re) - rank(b.re)).abs() + (rank(a.im) - rank(b.im)).abs()
 }
 
 proof fn comes_nearer(at: Complex, next: Complex, end: Complex) {
