@@ -7,10 +7,10 @@
 
 import ./complex { Complex }
 import ./findings { may_precede }
-import ./floats { floats_between }
 import ./interval { Interval }
+import ./piece { Piece, quarters, ring }
 import ./problem { Problem }
-import ./rectangle { Rectangle }
+import ./rectangle { Rectangle, uneven_shares }
 import ./walk { Pace, Turns, Walk, log_change, whole_turns }
 import ./winding { pair_gap_share }
 
@@ -24,23 +24,17 @@ pub spec fn are_well_listed(crossings: [Crossing], region: Rectangle) -> Bool {
     and (every i in 1..crossings.size { may_precede(crossings[i - 1].at, crossings[i].at) })
 }
 
-// Where to try dividing the boundary. The middle of a side is left out, since zeros often cross
-// there.
-const cut_shares = [0.437, 0.581, 0.349, 0.683, 0.227, 0.797]
+// Where to try cutting the sides into quarters. The first of the uneven shares is left out, because
+// the ring's sides are first cut there, and quarters are only tried once the ring has failed.
+const quarter_shares = uneven_shares[1..]
 
 // Near a crossing, the ratio of the function's later value to its earlier one makes a whole turn. A
 // piece is calm if the logarithm of that ratio changes by less than this along it.
 const calm_limit = 1.0
 
-// A piece of the boundary, which runs counterclockwise. It may turn a corner at `middle`.
-data Piece { from: Complex, middle: Complex, to: Complex }
-
 // `change` is the zeros that enter through the piece, less those that leave. If that's 0 and the
 // piece isn't calm, they may have canceled.
 data Tally { piece: Piece, change: Turns, is_calm: Bool }
-
-// How many pieces it would lead to, itself included, if it were cut down to single floats.
-spec fn Piece.most_pieces(self) -> Int { max(2 * floats_between(@from, @to) - 1, 1) }
 
 // Returns crossings that add up to `change`, which is the region's count at the end of the gap less
 // that at its start. Returns none if they can't all be placed to within the tolerance.
@@ -63,8 +57,12 @@ pub fn locate_crossings<E>(
     return crossings
   }
 
-  for share in cut_shares[1..] {
+  for share in quarter_shares {
+    // Only other quarters can move a cut that's in the way here.
     tallies = tally_all(f, region, quarters(region, share), gap, change, pace) else continue
+
+    // But narrowing moves its own cuts. If it still fails, the tolerance is usually too fine, and
+    // other quarters would go the whole way down just to fail again.
     return narrow_down(f, region, tallies, gap, tolerance, pace)
   }
 
@@ -145,7 +143,8 @@ fn tally_all<E>(
   if total == change { tallies } else { none }
 }
 
-// Tallies a piece's two parts, and moves the cut between them if that fails in the same ways.
+// Tallies a piece's two parts, and moves the cut between them if one can't be followed, or if they
+// don't add up to the piece's change.
 fn tally_parts<E>(
   f: fn(Complex, F64) -> Complex fails E,
   region: Rectangle,
@@ -160,7 +159,8 @@ fn tally_parts<E>(
       and first.piece.most_pieces() + second.piece.most_pieces() < parent.piece.most_pieces()
   }
 
-  for share in cut_shares {
+  // A piece is never cut in the middle, since zeros often cross at the middle of a side.
+  for share in uneven_shares {
     (first_piece, second_piece) = parent.piece.cut(share) else continue
     first = tally(f, region, first_piece, gap, pace) else continue
     second = tally(f, region, second_piece, gap, pace) else continue
@@ -168,90 +168,6 @@ fn tally_parts<E>(
   }
 
   none
-}
-
-// The whole boundary, as a tiny piece round each corner and a straight one along each side. That
-// way no cut is at a corner, where it would split a crossing or run into it.
-fn ring(region: Rectangle, tolerance: F64) -> [Piece; 8] {
-  across = cut_shares[0] * min(tolerance, region.width() / 2)
-  up = cut_shares[0] * min(tolerance, region.height() / 2)
-  [a, b, c, d] = region.corners()
-  at_a = Piece { from: Complex(a.re, a.im + up), middle: a, to: Complex(a.re + across, a.im) }
-  at_b = Piece { from: Complex(b.re - across, b.im), middle: b, to: Complex(b.re, b.im + up) }
-  at_c = Piece { from: Complex(c.re, c.im - up), middle: c, to: Complex(c.re - across, c.im) }
-  at_d = Piece { from: Complex(d.re + across, d.im), middle: d, to: Complex(d.re, d.im - up) }
-  [
-    at_a,
-    Piece.straight(at_a.to, at_b.from),
-    at_b,
-    Piece.straight(at_b.to, at_c.from),
-    at_c,
-    Piece.straight(at_c.to, at_d.from),
-    at_d,
-    Piece.straight(at_d.to, at_a.from),
-  ]
-}
-
-// The whole boundary, as a piece round each corner that reaches to a cut in each side.
-fn quarters(region: Rectangle, share: F64) -> [Piece; 4] {
-  re = region.left + region.width() * share
-  im = region.bottom + region.height() * share
-  [a, b, c, d] = region.corners()
-  [
-    Piece { from: Complex(a.re, im), middle: a, to: Complex(re, a.im) },
-    Piece { from: Complex(re, b.im), middle: b, to: Complex(b.re, im) },
-    Piece { from: Complex(c.re, im), middle: c, to: Complex(re, c.im) },
-    Piece { from: Complex(re, d.im), middle: d, to: Complex(d.re, im) },
-  ]
-}
-
-fn Piece.straight(from: Complex, to: Complex) -> Piece {
-  Piece { from, middle: Rectangle.between(from, to).center(), to }
-}
-
-// Cuts a piece in two, across its longer leg if it turns a corner.
-fn Piece.cut(self, share: F64) -> (Piece, Piece)? {
-  claim if result is some((first, second)) {
-    first.most_pieces() + second.most_pieces() < @most_pieces()
-  }
-
-  if @from.re == @to.re or @from.im == @to.im {
-    at = try cut_point(@from, @to, share)
-    return (Piece.straight(@from, at), Piece.straight(at, @to))
-  }
-
-  // It always is, but the proof that the cuts come to an end needs to know.
-  if not Rectangle.between(@from, @to).contains(@middle) { return none }
-
-  if (@middle - @from).abs() >= (@to - @middle).abs() {
-    at = try cut_point(@from, @middle, share)
-    (Piece.straight(@from, at), Piece { ..self, from: at })
-  } else {
-    at = try cut_point(@middle, @to, share)
-    (Piece { ..self, to: at }, Piece.straight(at, @to))
-  }
-}
-
-// Where to cut a straight line. Opposite sides are cut at the same places, though they run opposite
-// ways, so that crossings which face each other are listed in their true order.
-fn cut_point(from: Complex, to: Complex, share: F64) -> Complex? {
-  (low, _) = try Rectangle.between(from, to).cut(share)
-  Complex(low.right, low.top)
-}
-
-// Whether it's in the region, with its middle on the boundary. This is checked before each walk,
-// since the prover can't follow the arithmetic that places a piece.
-fn Piece.is_on(self, region: Rectangle) -> Bool {
-  Complex { re, im } = @middle
-  region.contains(@from)
-    and region.contains(@middle)
-    and region.contains(@to)
-    and (re == region.left or re == region.right or im == region.bottom or im == region.top)
-}
-
-// Whether all of it is within `distance` of its middle.
-fn Piece.is_within(self, distance: F64) -> Bool {
-  (@from - @middle).abs() <= distance and (@to - @middle).abs() <= distance
 }
 
 // Returns none if the function can't be followed round the piece.

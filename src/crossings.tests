@@ -1,3 +1,4 @@
+import ./piece { corner_share }
 import ./winding { region_pace }
 
 const square = Rectangle { left: -1.0, right: 1.0, bottom: -1.0, top: 1.0 }
@@ -27,7 +28,7 @@ test "a corner is one place" {
 }
 
 test "a cut that runs into a crossing is moved" {
-  at = Complex(-1 + cut_shares[0] * 1e-6, -1.0)
+  at = Complex(-1 + corner_share * 1e-6, -1.0)
   expect_near(locate((z, p) => z - at + Complex(0.0, p - 1), -1), [(at, -1)])
 }
 

@@ -52,6 +52,10 @@ internal fn Rectangle.float_spacing(self) -> F64 {
   max(spacing_at(Complex(@left, @bottom)), spacing_at(Complex(@right, @top)))
 }
 
+// Where to try a cut, as shares of a side. They're uneven, so that evenly spaced zeros don't block
+// them all.
+internal const uneven_shares = [0.437, 0.581, 0.349, 0.683, 0.227, 0.797]
+
 // Cuts across the longer side, this share of the way along it, and returns the left and right or
 // the lower and upper parts. Returns none if rounding would leave one of them empty.
 internal fn Rectangle.cut(self, share: F64) -> (Rectangle, Rectangle)? {

@@ -2,13 +2,12 @@
 
 import ./complex { Complex }
 import ./problem { Problem }
-import ./rectangle { Rectangle }
+import ./rectangle { Rectangle, uneven_shares }
 import ./walk { Pace, Walk, steps_per_line }
 import ./winding { Survey, inner_pace, survey, was_counted }
 
-// Where to try the line, as shares of the box's longer side. They're uneven, so that evenly spaced
-// zeros don't block them all.
-const line_shares = [0.5, 0.437, 0.581, 0.349, 0.683, 0.227, 0.797]
+// Where to try the line, as shares of the box's longer side. The middle comes first.
+const line_shares: List<F64> = [0.5].list() + uneven_shares.list()
 
 // A line is too near a zero if it needs steps this many times shorter than is usual for the box.
 // That's doubled each time the line moves, in case the box is just crowded.
