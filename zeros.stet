@@ -11,6 +11,7 @@ import ./src/complex
 import ./src/crossings
 import ./src/findings
 import ./src/interval
+import ./src/pace { Pace }
 import ./src/problem
 import ./src/rectangle
 import ./src/search
@@ -87,7 +88,7 @@ pub fn find<E>(
 
   if not (tolerance > 0 and tolerance.is_finite()) { fail :bad_tolerance }
   whole = winding.survey_region(f, region, max_step)
-  search.search(f, whole, tolerance, winding.region_pace(region, max_step), is_real)
+  search.search(f, whole, tolerance, Pace.of_region(region, max_step), is_real)
 }
 
 // Shows how the region's count changes as `f`'s real parameter goes through a range. Returns

@@ -8,11 +8,11 @@
 import ./complex { Complex }
 import ./findings { may_precede }
 import ./interval { Interval }
+import ./pace { Pace }
 import ./piece { Piece, quarters, ring }
 import ./problem { Problem }
 import ./rectangle { Rectangle, uneven_shares }
-import ./walk { Pace, Turns, Walk, log_change, whole_turns }
-import ./winding { pair_gap_share }
+import ./walk { Turns, Walk, log_change, whole_turns }
 
 // Zeros cross the boundary near `at`, as the parameter rises. `change` is how many, and is negative
 // if they leave.
@@ -213,17 +213,12 @@ fn angle_along<E>(f: fn(Complex) -> Complex fails E, piece: Piece, pace: Pace) -
   walk.angle
 }
 
-// How far the function's value at z turns as the parameter goes across the gap. This walk looks out
-// for pairs too, since a zero and a pole may pass on either side of z.
+// How far the function's value at z turns as the parameter goes across the gap.
 fn angle_across<E>(f: fn(Complex, F64) -> Complex fails E, z: Complex, gap: Interval) -> F64
     fails Problem | E {
   from = Complex(gap.from, 0.0)
   to = Complex(gap.to, 0.0)
-
-  // A lookout that's finer than the floats would refuse any function with rounding errors.
-  pair_gap = max(gap.share(pair_gap_share), gap.float_spacing())
-  pace = Pace { max_step: F64.infinity(), pair_gap }
-  var walk = Walk.start(p => f(z, p.re), from, gap.to - gap.from, pace)
+  var walk = Walk.start(p => f(z, p.re), from, gap.to - gap.from, Pace.across(gap))
   walk.go_to(p => f(z, p.re), to)
   walk.angle
 }

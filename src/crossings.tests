@@ -1,12 +1,11 @@
 import ./piece { corner_share }
-import ./winding { region_pace }
 
 const square = Rectangle { left: -1.0, right: 1.0, bottom: -1.0, top: 1.0 }
 
 // Locates the crossings of the square in a narrow gap round 1.
 fn locate(f: fn(Complex, F64) -> Complex, change: Int, tolerance: F64 = 1e-6) -> List<Crossing>? {
   gap = Interval { from: 1 - 1e-9, to: 1 + 2e-9 }
-  locate_crossings(f, square, gap, change, tolerance, region_pace(square, none))
+  locate_crossings(f, square, gap, change, tolerance, Pace.of_region(square, none))
 }
 
 fn expect_near(found: List<Crossing>?, places: [(Complex, Int)]) {

@@ -5,12 +5,12 @@
 
 import ./complex { Complex }
 import ./findings { Findings, Unresolved, Zero, boxes_round, conj_is_as_precise }
+import ./pace { Pace }
 import ./polish { polish }
 import ./problem { Problem }
 import ./rectangle { Rectangle, fold_leaves_cells, has_a_cell, tiles_share_cells }
 import ./split { split }
-import ./walk { Pace }
-import ./winding { Survey, inner_pace, mirrors_counted, survey, was_counted }
+import ./winding { Survey, mirrors_counted, survey, was_counted }
 
 // A box that's still to be searched. It's worth polishing if it has one zero, or if the split that
 // made it left all the zeros together, as every split does to a repeated one.
@@ -191,7 +191,10 @@ fn polished_zero<E>(
   // The corners of this box are just within the tolerance.
   box = home.around(at, 0.68 * tolerance)
   if not box.is_proper() { return none }
-  inner = survey(f, box, inner_pace(region_pace, box), is_real) catch Problem(_) { return none }
+  inner = survey(f, box, region_pace.inside(box), may_halve: is_real) catch Problem(_) {
+    return none
+  }
+
   if inner.count == outer.count { zero_at(at, inner, tolerance) } else { none }
 }
 

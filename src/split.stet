@@ -1,10 +1,11 @@
 // Divides a box in two, along a line that keeps clear of the zeros.
 
 import ./complex { Complex }
+import ./pace { Pace }
 import ./problem { Problem }
 import ./rectangle { Rectangle, uneven_shares }
-import ./walk { Pace, Walk, steps_per_line }
-import ./winding { Survey, inner_pace, survey, was_counted }
+import ./walk { Walk, steps_per_line }
+import ./winding { Survey, survey, was_counted }
 
 // Where to try the line, as shares of the box's longer side. The middle comes first.
 const line_shares: List<F64> = [0.5].list() + uneven_shares.list()
@@ -91,7 +92,7 @@ pub fn split<E>(
 
   // The parts don't pay for the region's whole lookout until their counts have failed to add up.
   max_step = region_pace.max_step
-  var reason = Reason.no_clear_line, pace = inner_pace(region_pace, parent.box)
+  var reason = Reason.no_clear_line, pace = region_pace.inside(parent.box)
   is_on_axis = is_real and parent.box.spans_axis()
 
   // A lopsided box's line can't be moved. But it's the mirror image of a side, and so is as clear
@@ -124,7 +125,7 @@ pub fn split<E>(
     from = Complex(high_box.left, high_box.bottom)
     across = Complex(low_box.right, low_box.top) - from
     to = parent.box.nearest(from + across * Complex(1.0, lean))
-    usual_step = min(parent.mean_step, (to - from).abs() / 8)
+    usual_step = min(parent.mean_step, (to - from).abs() / steps_per_line)
     min_step = usual_step / crowding_limit.ldexp(moves)
     if not (is_fixed or is_clear(f, from, to, max_step, min_step, is_real)) { continue }
 
@@ -143,7 +144,7 @@ pub fn split<E>(
       (low_part, survey(f, high_box, pace, may_halve))
     } catch Problem(_) {
       // The trouble may be on one of the parent's sides, where the same steps would meet it again.
-      pace = pace.uneven()
+      pace = pace.after_failure()
       continue
     }
 
@@ -162,7 +163,7 @@ pub fn split<E>(
     }
 
     reason = :counts_disagree
-    pace = Pace { ..region_pace, fineness: pace.fineness * 1.5 }
+    pace = pace.after_miscount(region_pace)
   }
 
   :refused(reason)
@@ -187,9 +188,7 @@ fn is_overcounted<E>(
   // would.
   if part.count <= 0 or not is_sliver or box.is_symmetric() { return false }
 
-  pair_gap = min(pace.pair_gap, inner_pace(region_pace, box).pair_gap)
-  careful = Pace { ..pace, pair_gap, fineness: pace.fineness * 2.3 }
-  again = survey(f, box, careful) catch Problem(_) { return false }
+  again = survey(f, box, pace.for_recount(box, region_pace)) catch Problem(_) { return false }
   again.count < part.count
 }
 
@@ -202,7 +201,7 @@ fn is_clear<E>(
   min_step: F64,
   is_real: Bool,
 ) -> Bool fails E {
-  pace = Pace { max_step, min_step }
+  pace = Pace(max_step, min_step)
   var walk = Walk.start(f, from, (to - from).abs(), pace) catch Problem(_) { return false }
   if is_real and from.im < 0 < to.im {
     // Half walks will end where the line meets the axis. An error there would raise one part's

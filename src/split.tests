@@ -1,5 +1,5 @@
 const square = Rectangle { left: -1.0, right: 1.0, bottom: -1.0, top: 1.0 }
-const any_step = Pace { max_step: F64.infinity() }
+const any_step = Pace(F64.infinity())
 
 fn split_square(f: fn(Complex) -> Complex) -> Split {
   split(f, survey(f, square, any_step), any_step)
@@ -62,7 +62,7 @@ test "a line is tried in seven places" {
 }
 
 test "the parts are counted within the step limit" {
-  pace = Pace { max_step: 0.001 }
+  pace = Pace(0.001)
   parent = survey(z => z - 0.5, square, pace)
   expect split(z => z - 0.5, parent, pace) is :parts(low, high)
     and low.mean_step <= 0.001

@@ -4,12 +4,13 @@
 import ./complex { Complex }
 import ./crossings { are_well_listed, locate_crossings }
 import ./interval { Interval }
+import ./pace { Pace }
 import ./problem { Problem }
 import ./rectangle { Rectangle }
 import ./scan { Run, scan }
 import ./spans { GapReason, Span, SpanKind, add_up, alternate, cover }
-import ./walk { Pace, Turns }
-import ./winding { check_region, region_pace }
+import ./walk { Turns }
+import ./winding { check_region }
 
 // Unless the caller limits the step, a count is seen if it holds for one part in this many of the
 // range.
@@ -49,7 +50,7 @@ pub fn sweep<E>(
   step = max_parameter_step else range.share(1 / default_steps)
   narrow = min(parameter_tolerance, step)
   runs = scan(f, region, max_step, range, step, narrow / edge_fineness)
-  pace = region_pace(region, max_step)
+  pace = Pace.of_region(region, max_step)
 
   // The open gap begins at `from`, where the count was `before`, and has met `problem` so far.
   var spans = List<Span>(), from = range.from, before: Turns? = none, problem: Problem? = none

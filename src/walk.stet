@@ -4,7 +4,8 @@
 
 import math { tau }
 import ./complex { Complex }
-import ./floats { floats_between, spacing_at }
+import ./floats { floats_between }
+import ./pace { Pace }
 import ./problem { Problem }
 import ./rectangle { Rectangle }
 
@@ -18,9 +19,7 @@ const bend_limit = 0.3
 // Steps aim for this share of the limits, so that few have to be taken again.
 const target_strain = 0.7
 
-// A walk begins with a tiny step and speeds up, since a long first step could span whole turns of a
-// fast oscillation and see nothing.
-const usual_first_step_share = 1.0 / 268_435_456.0
+// A walk's first step is tiny, so its first few steps may grow faster than the rest.
 const starting_steps = 7
 const starting_growth = 8.0
 const usual_growth = 1.5
@@ -47,33 +46,6 @@ const safe_gaps = 3.0
 // first power. But neighboring pairs, as of close modes, can cancel each other's traces, and then
 // the trace of n pairs fades as the n-th power. A higher one costs every function more samples.
 const fading_power = 3
-
-// How carefully to walk.
-pub data Pace {
-  max_step: F64,
-  // The walk looks out for a zero and a pole that are at least this far apart.
-  pair_gap: F64 = F64.infinity(),
-  // Steps are this many times shorter than usual.
-  fineness: F64 = 1.0,
-  // The walk gives up where it would need a step shorter than this many spacings of the floats.
-  resolution: F64 = 2.0,
-  // It also gives up where it would need a step shorter than this.
-  min_step: F64 = 0.0,
-  // The first step is this share of the walk's size.
-  first_step_share: F64 = usual_first_step_share,
-}
-
-// A little finer, from the first step on, so that steps now pass over the points that they hit.
-pub fn Pace.uneven(self) -> Pace {
-  Pace { ..self, fineness: @fineness * 1.137, first_step_share: @first_step_share / 1.137 }
-}
-
-// Only the floats themselves can force a step that's longer than `max_step` or `pair_gap`.
-fn Pace.shortest_step(self, at: Complex) -> F64 {
-  spacing = spacing_at(at)
-  usual = max(@resolution * spacing, @min_step)
-  max(min(usual, min(@max_step, @pair_gap)), spacing)
-}
 
 // Each step turns by less than a radian, and adding that to a float this large leaves it as it was.
 // So no walk's angle is larger, however long it is.

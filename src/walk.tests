@@ -11,7 +11,7 @@ test "there's no step that stands still, goes back or is NaN" {
 }
 
 test "a walk toward NaN is refused" {
-  var walk = Walk.start(z => z, Complex(1.0, 0.0), 1.0, Pace { max_step: 1.0 })
+  var walk = Walk.start(z => z, Complex(1.0, 0.0), 1.0, Pace(1.0))
   expect walk.go_to(z => z, Complex(F64.nan(), 0.0)) fails :zero_or_jump(_)
 }
 
@@ -20,7 +20,7 @@ test "a walk toward NaN is refused" {
 test "a walk counts turns that are in step with its line" {
   turns = each(8, 64, -1024)
   rate = Complex(0.0, tau * F64(turns))
-  var walk = Walk.start(z => (rate * z).exp(), Complex(0.0, 0.0), 1.0, Pace { max_step: 1.0 })
+  var walk = Walk.start(z => (rate * z).exp(), Complex(0.0, 0.0), 1.0, Pace(1.0))
   walk.go_to(z => (rate * z).exp(), Complex(1.0, 0.0))
   expect walk.turns() == turns
 }

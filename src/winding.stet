@@ -2,25 +2,10 @@
 // that its value circles the origin along the boundary.
 
 import ./complex { Complex }
+import ./pace { Pace, pair_gap_share, region_resolution }
 import ./problem { Problem }
 import ./rectangle { Rectangle }
-import ./walk { Pace, Turns, Walk, steps_per_line, whole_turns }
-
-// The whole region's boundary has to keep further from a zero than a later walk needs to, since
-// the boxes inside will go along it again.
-const region_resolution = 16.0
-
-// A simple zero is on the region's boundary if it's within this share of the longer side from it.
-// Near the origin, the floats alone would let a walk go round one that only rounding has moved.
-const boundary_share = 1e-15
-
-// Unless the caller limits the step, a pole outside doesn't hide a zero that's at least this share
-// of the region's longer side away from it.
-pub const pair_gap_share = 1.0 / 10_000.0
-
-// The region's first count is only compared with the next, so it saves samples by looking out for
-// pairs this many times wider. It still sees a lone pair, which spares a third and costlier count.
-const first_gap_factor = 5.0
+import ./walk { Turns, Walk, steps_per_line, whole_turns }
 
 // What a walk round a box found.
 pub data Survey {
@@ -44,24 +29,26 @@ pub spec fn mirrors_counted(box: Rectangle, count: Int) -> Bool {
   }
 }
 
+// Counts a box's zeros. `may_halve` allows a symmetric box to be counted from its upper half, which
+// is only right for a real function.
 pub fn survey<E>(
   f: fn(Complex) -> Complex fails E,
   box: Rectangle,
   pace: Pace,
-  is_real: Bool = false,
+  may_halve: Bool = false,
 ) -> Survey fails Problem | E {
   claim if succeeds { identical(result.box, box) }
   claim if fails Problem(problem) and box.has_area() {
     problem.place() is some(z) and box.has_on_boundary(z)
   }
 
-  if not (is_real and box.is_symmetric()) { return walk_round(f, box, pace) }
+  if not (may_halve and box.is_symmetric()) { return walk_round(f, box, pace) }
 
   // Half a walk has to sample the real axis, where a formula such as (1 - e^-s) / s may be 0 / 0,
-  // or just rounding error. That can lead smoothly to a wrong value, but only by the tiniest steps.
-  // A whole walk can pass over the place.
-  half_pace = Pace { ..pace, min_step: box.height() * pace.first_step_share }
-  walk_half(f, box, half_pace) catch Problem(_) { walk_round(f, box, pace.uneven()) }
+  // or just rounding error. A whole walk can pass over the place.
+  walk_half(f, box, pace.for_half(box)) catch Problem(_) {
+    walk_round(f, box, pace.after_failure())
+  }
 }
 
 fn walk_round<E>(f: fn(Complex) -> Complex fails E, box: Rectangle, pace: Pace) -> Survey
@@ -96,19 +83,6 @@ fn walk_half<E>(f: fn(Complex) -> Complex fails E, box: Rectangle, pace: Pace) -
   centroid = if count > 0 { Complex(walk.centroid().re, 0.0) } else { box.center() }
   mean_step = box.width() / walk.steps + box.height() / walk.steps
   Survey { box, count, centroid, mean_step }
-}
-
-// How to walk in the caller's region. A step limit of theirs replaces the lookout for pairs.
-pub fn region_pace(region: Rectangle, max_step: F64?) -> Pace {
-  if max_step is some(limit) { return Pace { max_step: limit } }
-  Pace { max_step: F64.infinity(), pair_gap: region.longer_side() * pair_gap_share }
-}
-
-// How to walk round a box inside the region, whose count will be checked against a larger box's.
-// Counts that are too low can't pass that check, unless another is too high. That takes a zero and
-// a pole on opposite sides of the box, so the walk only pays to look out for pairs that wide.
-pub fn inner_pace(region_pace: Pace, box: Rectangle) -> Pace {
-  Pace { ..region_pace, pair_gap: max(region_pace.pair_gap, box.shorter_side()) }
 }
 
 // Whether it's proper, and spans enough floats for a walk to take its steps and measure a pair's
@@ -146,13 +120,9 @@ pub fn survey_region<E>(
 
   check_region(region, max_step)
 
-  // Passing a zero takes steps that are shorter than the distance to it.
-  min_step = region.longer_side() * boundary_share
-  pace = Pace { ..region_pace(region, max_step), min_step, resolution: region_resolution }
   var previous_count: Int? = none
-  for fineness in [1.0, 2.3, 5.3, 12.1] {
-    pair_gap = pace.pair_gap * if previous_count is none { first_gap_factor } else { 1.0 }
-    whole = survey(f, region, Pace { ..pace, pair_gap, fineness })
+  for pace in Pace.of_region(region, max_step).passes(region) {
+    whole = survey(f, region, pace)
     if previous_count == whole.count {
       if whole.count < 0 { fail :poles(-whole.count) }
       return whole
