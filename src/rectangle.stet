@@ -47,6 +47,8 @@ internal fn Rectangle.longer_side(self) -> F64 { max(@width(), @height()) }
 
 internal fn Rectangle.shorter_side(self) -> F64 { min(@width(), @height()) }
 
+internal fn Rectangle.is_tall(self) -> Bool { @height() > @width() }
+
 // The spacing of the floats where it's widest.
 internal fn Rectangle.float_spacing(self) -> F64 {
   max(spacing_at(Complex(@left, @bottom)), spacing_at(Complex(@right, @top)))
@@ -61,14 +63,14 @@ internal const uneven_shares = [0.437, 0.581, 0.349, 0.683, 0.227, 0.797]
 internal fn Rectangle.cut(self, share: F64) -> (Rectangle, Rectangle)? {
   claim if result is some((low, high)) { @is_tiled_by(low, high) }
 
-  if @width() >= @height() {
-    re = @left + @width() * share
-    if not (@left < re < @right) { return none }
-    (Rectangle { ..self, right: re }, Rectangle { ..self, left: re })
-  } else {
+  if @is_tall() {
     im = @bottom + @height() * share
     if not (@bottom < im < @top) { return none }
     (Rectangle { ..self, top: im }, Rectangle { ..self, bottom: im })
+  } else {
+    re = @left + @width() * share
+    if not (@left < re < @right) { return none }
+    (Rectangle { ..self, right: re }, Rectangle { ..self, left: re })
   }
 }
 
@@ -95,50 +97,27 @@ internal fn Rectangle.is_symmetric(self) -> Bool { @bottom == -@top }
 // Whether it spans the real axis, and reaches further on one side of it.
 internal fn Rectangle.is_lopsided(self) -> Bool { @spans_axis() and not @is_symmetric() }
 
-// Cuts a rectangle that spans the real axis so that any part that spans it is symmetric. A lopsided
-// one has just one line that does that. A tall symmetric one is cut along a line and its mirror
-// image, and this returns the middle and upper parts. The middle has no height if that's the axis.
-internal fn Rectangle.cut_symmetrically(self, share: F64) -> (Rectangle, Rectangle)? {
-  proved require @spans_axis()
+// Cuts a lopsided rectangle into its symmetric part and its excess, and returns the lower first.
+internal fn Rectangle.cut_at_mirror(self) -> (Rectangle, Rectangle) {
+  proved require @is_lopsided()
 
-  claim if result is some((low, high)) {
-    if low.bottom > @bottom {
-      @is_folded_into(low, high)
-    } else {
-      @is_tiled_by(low, high) and @keeps_pairs_in(low) and @keeps_pairs_in(high)
-    }
-  }
+  claim @is_tiled_by(result.0, result.1) and @keeps_pairs_in(result.0) and @keeps_pairs_in(result.1)
 
-  if not @is_symmetric() {
-    im = if @top > -@bottom { -@bottom } else { -@top }
-    return (Rectangle { ..self, top: im }, Rectangle { ..self, bottom: im })
-  }
-
-  if @width() >= @height() { return @cut(share) }
-  im = (@bottom + @height() * share).abs()
-  if not (im < @top) { return none }
-  (Rectangle { ..self, bottom: -im, top: im }, Rectangle { ..self, bottom: im })
-}
-
-// Cuts a lopsided rectangle as `cut` does, unless the line would pass between a point and its
-// mirror image. A part that spans the axis is still lopsided.
-internal fn Rectangle.cut_keeping_pairs(self, share: F64) -> (Rectangle, Rectangle)? {
-  proved require @spans_axis()
-
-  claim if result is some((low, high)) {
-    @is_tiled_by(low, high) and @keeps_pairs_in(low) and @keeps_pairs_in(high)
-  }
-
-  (low, high) = try @cut(share)
-  if low.top == @top or low.top > -@bottom or low.top < -@top { (low, high) } else { none }
+  im = if @top > -@bottom { -@bottom } else { -@top }
+  (Rectangle { ..self, top: im }, Rectangle { ..self, bottom: im })
 }
 
 // Whether a symmetric rectangle is made up of these two and the upper one's mirror image.
 internal spec fn Rectangle.is_folded_into(self, middle: Rectangle, upper: Rectangle) -> Bool {
   @is_symmetric()
-    and 0 <= upper.bottom < @top
+    and 0 < upper.bottom < @top
     and identical(middle, Rectangle { ..self, bottom: -upper.bottom, top: upper.bottom })
     and identical(upper, Rectangle { ..self, bottom: upper.bottom })
+}
+
+// Whether a symmetric rectangle is made up of this one and its mirror image.
+internal spec fn Rectangle.is_halved_into(self, upper: Rectangle) -> Bool {
+  @is_symmetric() and 0 < @top and identical(upper, Rectangle { ..self, bottom: 0.0 })
 }
 
 // Whether a part holds the mirror image of each of its points, wherever this rectangle does.
@@ -199,7 +178,12 @@ internal proof fn tiles_share_cells(box: Rectangle, low: Rectangle, high: Rectan
 
 internal proof fn fold_leaves_cells(box: Rectangle, middle: Rectangle, upper: Rectangle) {
   require box.has_area(), box.is_folded_into(middle, upper)
-  claim middle.cells() >= 0 and middle.cells() + upper.cells() < box.cells()
+  claim middle.cells() + upper.cells() < box.cells()
+}
+
+internal proof fn half_leaves_cells(box: Rectangle, upper: Rectangle) {
+  require box.has_area(), box.is_halved_into(upper)
+  claim upper.cells() < box.cells()
 }
 
 internal spec fn Rectangle.has_area(self) -> Bool { @left < @right and @bottom < @top }

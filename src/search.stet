@@ -1,14 +1,17 @@
 // Divides a region until each of its zeros is located, or is in a box that can't be divided.
 //
-// A real function's zeros mirror each other in the real axis. So its boxes on the axis are made
-// symmetric, and of two that mirror each other, only the upper is searched.
+// A real function's zeros mirror each other in the real axis. So of two boxes that mirror each
+// other, only the upper is searched. A box on the axis, whether symmetric or lopsided, holds each
+// of its zeros' conjugates that's in the region.
 
 import ./complex { Complex }
 import ./findings { Findings, Unresolved, Zero, boxes_round, conj_is_as_precise }
 import ./pace { Pace }
 import ./polish { polish }
 import ./problem { Problem }
-import ./rectangle { Rectangle, fold_leaves_cells, has_a_cell, tiles_share_cells }
+import ./rectangle {
+  Rectangle, fold_leaves_cells, half_leaves_cells, has_a_cell, tiles_share_cells,
+}
 import ./split { split }
 import ./winding { Survey, mirrors_counted, survey, was_counted }
 
@@ -139,11 +142,14 @@ pub fn search<E>(
       :folded(middle, upper) => {
         proof fold_leaves_cells(next.box, middle.box, upper.box)
         proof has_a_cell(upper.box)
+        proof has_a_cell(middle.box)
         pending.push(Task.of(upper, next, true))
-        if middle.count > 0 {
-          proof has_a_cell(middle.box)
-          pending.push(Task.of(middle, next, false))
-        }
+        pending.push(Task.of(middle, next, false))
+      }
+      :halved(upper) => {
+        proof half_leaves_cells(next.box, upper.box)
+        proof has_a_cell(upper.box)
+        pending.push(Task.of(upper, next, true))
       }
       :refused(reason) => {
         rest = Unresolved { box: next.box, count: next.count, reason }
@@ -185,7 +191,7 @@ fn polished_zero<E>(
   claim if succeeds and result is some(zero) and is_real { is_placed(zero, outer.box) }
 
   near = try polish(f, outer, tolerance)
-  home = if is_real and outer.box.is_lopsided() { try part_at(near, outer.box) } else { outer.box }
+  home = if is_real and outer.box.is_lopsided() { part_at(near, outer.box) } else { outer.box }
   at = try place(near, home, is_real)
 
   // The corners of this box are just within the tolerance.
@@ -200,10 +206,10 @@ fn polished_zero<E>(
 
 // A lopsided box's symmetric part or its excess, whichever holds z. A zero that's confirmed there
 // spares a split, which would have to go along the box's sides again.
-fn part_at(z: Complex, box: Rectangle) -> Rectangle? {
+fn part_at(z: Complex, box: Rectangle) -> Rectangle {
   proved require box.is_lopsided()
 
-  (low, high) = try box.cut_symmetrically(0.5)
+  (low, high) = box.cut_at_mirror()
   if low.contains(z) { low } else { high }
 }
 

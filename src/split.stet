@@ -1,6 +1,8 @@
-// Divides a box in two, along a line that keeps clear of the zeros.
+// Divides a box into parts whose counts add up to its own. It tries one cut after another, until
+// the line is clear of the zeros and the counts agree.
 
 import ./complex { Complex }
+import ./cut { Cut, choose_cut }
 import ./pace { Pace }
 import ./problem { Problem }
 import ./rectangle { Rectangle, uneven_shares }
@@ -40,10 +42,13 @@ pub Reason is Shown {
 }
 
 pub type Split =
+  // The left and right, or the lower and upper parts.
   | parts(Survey, Survey)
   // The middle and the upper part of a real function's symmetric box. The lower part is the upper
-  // one's mirror image, so it has the same count. The middle is empty if the line is the axis.
+  // one's mirror image, so it has the same count.
   | folded(Survey, Survey)
+  // The upper half of such a box.
+  | halved(Survey)
   | refused(Reason)
 
 // For a real function, a box that spans the real axis has no conjugate pair divided between its two
@@ -76,97 +81,93 @@ pub fn split<E>(
       and parent.box.is_folded_into(middle.box, upper.box)
   }
 
-  claim if succeeds and result is :folded(middle, upper) {
-    was_counted(upper.box, upper.count)
-      and if upper.box.bottom == 0 {
-        middle.count == 0
-      } else {
-        was_counted(middle.box, middle.count)
-      }
+  claim if succeeds and result is :halved(upper) {
+    is_real
+      and 2 * upper.count == parent.count
+      and upper.count >= 0
+      and parent.box.is_halved_into(upper.box)
   }
 
-  // Neither count is worked out from the others.
-  claim if succeeds and result is :parts(low, high) {
-    was_counted(low.box, low.count) and was_counted(high.box, high.count)
+  // No count is worked out from the others.
+  claim if succeeds and result is :parts(first, second) | :folded(first, second) {
+    was_counted(first.box, first.count) and was_counted(second.box, second.count)
   }
 
-  // The parts don't pay for the region's whole lookout until their counts have failed to add up.
-  max_step = region_pace.max_step
-  var reason = Reason.no_clear_line, pace = region_pace.inside(parent.box)
-  is_on_axis = is_real and parent.box.spans_axis()
+  claim if succeeds and result is :halved(upper) { was_counted(upper.box, upper.count) }
 
-  // A lopsided box's line can't be moved. But it's the mirror image of a side, and so is as clear
-  // of the zeros as that is.
-  is_lopsided = is_real and parent.box.is_lopsided()
-
-  // That line may leave just a thin strip along the axis, whose ends are sampled far more closely
-  // than the region's sides were, and could lie in the blur round a 0 / 0. So a box that reaches
-  // such a side is cut as any other is.
-  strip_height = 2 * min(parent.box.top, -parent.box.bottom)
-  spares_strip =
-    is_lopsided and is_at_end and strip_height < parent.box.shorter_side() / steps_per_line
-  is_fixed = is_lopsided and not spares_strip
+  // The parts don't pay for the region's whole lookout until they've been miscounted.
+  var pace = region_pace.inside(parent.box), was_miscounted = false
   for moves, share in line_shares {
-    cut = if spares_strip {
-      parent.box.cut_keeping_pairs(share)
-    } else if is_on_axis {
-      parent.box.cut_symmetrically(share)
-    } else {
-      parent.box.cut(share)
-    }
-
-    (low_box, high_box) = cut else continue
-
-    // Poles just outside can hide two real zeros from a walk along the axis. They'd pass for a
-    // pair, and the counts would still add up.
-    is_along_axis = low_box.bottom == low_box.top
-    if is_along_axis and is_at_end { continue }
-
-    from = Complex(high_box.left, high_box.bottom)
-    across = Complex(low_box.right, low_box.top) - from
-    to = parent.box.nearest(from + across * Complex(1.0, lean))
-    usual_step = min(parent.mean_step, (to - from).abs() / steps_per_line)
-    min_step = usual_step / crowding_limit.ldexp(moves)
-    if not (is_fixed or is_clear(f, from, to, max_step, min_step, is_real)) { continue }
+    cut = choose_cut(parent.box, share, is_real, is_at_end) else continue
+    if not is_clear(f, cut, parent, moves, region_pace.max_step, is_real) { continue }
 
     // A count that was wrong may have come from half a walk, which can't step over the axis.
-    may_halve = is_real and reason != :counts_disagree
-
-    // The parts share no samples with each other or with the parent. If they did, their counts
-    // would add up however wrong they were.
-    (low, high) = {
-      low_part = if is_along_axis {
-        Survey { ..parent, box: low_box, count: 0 }
-      } else {
-        survey(f, low_box, pace, may_halve)
-      }
-
-      (low_part, survey(f, high_box, pace, may_halve))
-    } catch Problem(_) {
+    may_halve = is_real and not was_miscounted
+    outcome = count_parts(f, cut, parent, pace, region_pace, may_halve) catch Problem(_) {
       // The trouble may be on one of the parent's sides, where the same steps would meet it again.
       pace = pace.after_failure()
       continue
     }
 
-    is_folded = low_box.bottom > parent.box.bottom
-    mirrored_count = if is_folded { high.count } else { 0 }
-    if low.count + high.count + mirrored_count == parent.count
-        and not is_overcounted(f, low, parent.box, pace, region_pace)
-        and not is_overcounted(f, high, parent.box, pace, region_pace) {
-      return if low.count < 0 or high.count < 0 {
-        :refused(:pole_inside)
-      } else if is_folded {
-        :folded(low, high)
-      } else {
-        :parts(low, high)
-      }
-    }
-
-    reason = :counts_disagree
+    if outcome is not :refused(:counts_disagree) { return outcome }
+    was_miscounted = true
     pace = pace.after_miscount(region_pace)
   }
 
-  :refused(reason)
+  :refused(if was_miscounted { :counts_disagree } else { :no_clear_line })
+}
+
+// Counts the parts of one cut. They share no samples with each other or with the parent. If they
+// did, their counts would add up however wrong they were.
+fn count_parts<E>(
+  f: fn(Complex) -> Complex fails E,
+  cut: Cut,
+  parent: Survey,
+  pace: Pace,
+  region_pace: Pace,
+  may_halve: Bool,
+) -> Split fails Problem | E {
+  match cut {
+    :across(low_box, high_box) | :at_mirror(low_box, high_box) => {
+      low = survey(f, low_box, pace, may_halve)
+      high = survey(f, high_box, pace, may_halve)
+      fault = fault_in(f, [low, high], low.count + high.count, parent, pace, region_pace)
+      if fault is some(reason) { :refused(reason) } else { :parts(low, high) }
+    }
+    :in_three(middle_box, upper_box) => {
+      middle = survey(f, middle_box, pace, may_halve)
+      upper = survey(f, upper_box, pace, may_halve)
+      fault =
+        fault_in(f, [middle, upper], middle.count + 2 * upper.count, parent, pace, region_pace)
+      if fault is some(reason) { :refused(reason) } else { :folded(middle, upper) }
+    }
+    :along_axis(upper_box) => {
+      upper = survey(f, upper_box, pace, may_halve)
+      fault = fault_in(f, [upper], 2 * upper.count, parent, pace, region_pace)
+      if fault is some(reason) { :refused(reason) } else { :halved(upper) }
+    }
+  }
+}
+
+// Why these parts can't be accepted, if they can't. `total` includes any mirror image's count.
+fn fault_in<E>(
+  f: fn(Complex) -> Complex fails E,
+  parts: [Survey],
+  total: Int,
+  parent: Survey,
+  pace: Pace,
+  region_pace: Pace,
+) -> Reason? fails E {
+  claim if succeeds and result is none {
+    total == parent.count and every part in parts { part.count >= 0 }
+  }
+
+  if total != parent.count { return :counts_disagree }
+  for part in parts {
+    if is_overcounted(f, part, parent.box, pace, region_pace) { return :counts_disagree }
+  }
+
+  if parts.any(part => part.count < 0) { :pole_inside } else { none }
 }
 
 // Whether a part is a sliver whose count falls when it's taken more carefully.
@@ -192,16 +193,20 @@ fn is_overcounted<E>(
   again.count < part.count
 }
 
-// Whether the function can be followed along a line without any step shorter than `min_step`.
+// Whether a cut's line keeps clear of the zeros, so that the function can be followed along it with
+// no very short step. `moves` is how many times the line has been moved already.
 fn is_clear<E>(
   f: fn(Complex) -> Complex fails E,
-  from: Complex,
-  to: Complex,
+  cut: Cut,
+  parent: Survey,
+  moves: Int,
   max_step: F64,
-  min_step: F64,
   is_real: Bool,
 ) -> Bool fails E {
-  pace = Pace(max_step, min_step)
+  (from, end) = cut.movable_line() else return true
+  to = parent.box.nearest(from + (end - from) * Complex(1.0, lean))
+  usual_step = min(parent.mean_step, (to - from).abs() / steps_per_line)
+  pace = Pace(max_step, min_step: usual_step / crowding_limit.ldexp(moves))
   var walk = Walk.start(f, from, (to - from).abs(), pace) catch Problem(_) { return false }
   if is_real and from.im < 0 < to.im {
     // Half walks will end where the line meets the axis. An error there would raise one part's

@@ -94,12 +94,6 @@ test "a box with no float across it can't be cut" {
   expect Rectangle { left: 0.0, right: 1e-20, bottom: 1.0, top: next }.cut(0.5) is none
 }
 
-test "a real function's lopsided box is cut at the mirror image of its nearer side" {
-  box = Rectangle { ..square, top: 3.0 }
-  expect box.cut_symmetrically(0.5) == (square, Rectangle { ..box, bottom: 1.0 })
-  expect box.conj().cut_symmetrically(0.5) == (Rectangle { ..box, bottom: -3.0, top: -1.0 }, square)
-}
-
 test "its tall symmetric box is folded, if the upper part counted twice makes up the count" {
   tall = Rectangle { ..square, bottom: -4.0, top: 4.0 }
   parent = survey(z => z * (z * z + 9), tall, any_step)
@@ -113,14 +107,18 @@ test "its tall symmetric box is folded, if the upper part counted twice makes up
     == :refused(:counts_disagree)
 }
 
-test "it's folded along the axis itself, unless a zero is on or near that" {
+test "a tall symmetric box is halved along the axis itself, unless a zero is on or near that" {
   tall = Rectangle { ..square, bottom: -4.0, top: 4.0 }
   (height, is_clear_of_axis) = each((1.0, true), (1e-3, false), (0.0, false))
   parent = survey(z => z * z + height * height, tall, any_step)
-  expect split(z => z * z + height * height, parent, any_step, is_real: true)
-      is :folded(middle, upper)
-    and (upper.box.bottom == 0) == is_clear_of_axis
-    and (middle.count, upper.count) == if is_clear_of_axis { (0, 1) } else { (2, 0) }
+  parts = split(z => z * z + height * height, parent, any_step, is_real: true)
+  if is_clear_of_axis {
+    expect parts is :halved(upper) and upper.box.bottom == 0 and upper.count == 1
+  } else {
+    expect parts is :folded(middle, upper)
+      and upper.box.bottom > 0
+      and (middle.count, upper.count) == (2, 0)
+  }
 }
 
 // Within 1e-16 of the origin, rounding takes the second factor smoothly from 0.95 to -0.05.
