@@ -1,7 +1,7 @@
 // Bad arguments are refused before the function is called, and the failure says which.
 
 import zeros { Complex, Interval, Problem, Rectangle }
-import ./helpers { square }
+import ./helpers { right_half, square }
 import ./sweeps { Setup }
 
 const inside_out = Rectangle { ..square(1.0), left: 1.0, right: -1.0 }
@@ -9,7 +9,12 @@ const inside_out = Rectangle { ..square(1.0), left: 1.0, right: -1.0 }
 fn never_called(_z: Complex) -> Complex { panic("the function was called") }
 
 fn expect_bad_argument(setup: Setup, problem: Problem) {
-  expect setup.sweep((z, _) => never_called(z)) fails problem
+  _ = setup.sweep((z, _) => never_called(z)) catch Problem(found) {
+    expect found == problem
+    return
+  }
+
+  expect false
 }
 
 test "a search names a bad tolerance first, then a bad region, and then a bad step limit" {
@@ -39,4 +44,24 @@ test "a sweep names its bad arguments one at a time, from the range to the step 
   expect_bad_argument(setup, :bad_region)
   setup.region = square(1.0)
   expect_bad_argument(setup, :bad_max_step)
+}
+
+test "a bad range is refused before the function is called" {
+  infinity = F64.infinity()
+  (from, to) = each((1.0, 1.0), (2.0, 1.0), (0.0, infinity), (-infinity, 0.0), (F64.nan(), 1.0))
+  expect_bad_argument(Setup(right_half(3.0), from, to), :bad_range)
+}
+
+test "so is any other bad argument, and the failure says which" {
+  good = Setup(right_half(3.0), 0.0, 12.0)
+  for bad in [0.0, -1.0, F64.nan(), F64.infinity()] {
+    expect_bad_argument(Setup { ..good, parameter_tolerance: bad }, :bad_parameter_tolerance)
+    expect_bad_argument(Setup { ..good, place_tolerance: bad }, :bad_place_tolerance)
+    expect_bad_argument(Setup(right_half(bad), 0.0, 12.0), :bad_region)
+  }
+
+  for bad in [0.0, -1.0, F64.nan(), 1e-20] {
+    expect_bad_argument(Setup { ..good, max_step: bad }, :bad_max_step)
+    expect_bad_argument(Setup { ..good, max_parameter_step: bad }, :bad_parameter_step)
+  }
 }

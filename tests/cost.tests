@@ -2,24 +2,16 @@
 
 import math { tau }
 import zeros { Complex, Rectangle }
-import ./helpers { square }
+import ./helpers { Watch, square }
 
 data Cost { count: Int, counting_calls: Int, finding_calls: Int }
 
 fn cost_of(f: fn(Complex) -> Complex, region: Rectangle, max_step: F64?) -> Cost {
-  var counting_calls = 0, finding_calls = 0
-  count = zeros.count(z => {
-    counting_calls += 1
-    f(z)
-  }, region, max_step)
-
-  found = zeros.find(z => {
-    finding_calls += 1
-    f(z)
-  }, region, 1e-9, max_step)
-
+  var counting = Watch { region }, finding = Watch { region }
+  count = counting.count(f, max_step)
+  found = finding.find(f, 1e-9, max_step)
   expect found.count == count and found.zeros.size == count
-  Cost { count, counting_calls, finding_calls }
+  Cost { count, counting_calls: counting.calls, finding_calls: finding.calls }
 }
 
 // The most that the owner allows is 15,000.

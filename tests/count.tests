@@ -1,6 +1,6 @@
 import math { pi, tau }
 import zeros { Complex, Rectangle }
-import ./helpers { product, square }
+import ./helpers { Stop, product, square }
 
 test "zeros are counted as often as they're repeated" {
   expect zeros.count(z => z.exp(), square(5.0)) == 0
@@ -129,8 +129,6 @@ test "a region is refused if any of its edges is out of place" {
   expect zeros.count(z => z, region) fails :bad_region
   expect zeros.find(z => z, region, 1e-9) fails :bad_region
 }
-
-data Stop {}
 
 test "the function's own failure ends the call" {
   expect zeros.count(z => if z.re > 0 { fail Stop {} } else { z }, square(1.0)) fails Stop {}

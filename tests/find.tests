@@ -1,6 +1,8 @@
 import math { pi }
 import zeros { Complex, Rectangle }
-import ./helpers { expect_accounted_for, expect_located, product, square }
+import ./helpers {
+  GridLine, Stop, expect_accounted_for, expect_found, expect_located, product, square,
+}
 
 test "a region without zeros has nothing to report" {
   expect_located(zeros.find(z => z.exp(), square(3.0), 1e-9), [], 1e-9)
@@ -113,8 +115,6 @@ test "a bad tolerance is refused" {
   expect zeros.find(z => z, square(1.0), tolerance) fails :bad_tolerance
 }
 
-data Stop {}
-
 test "the function's own failure ends the search" {
   expect zeros.find(
     z => if z.abs() < 0.5 { fail Stop {} } else { z },
@@ -140,9 +140,6 @@ test "the function may call the package itself, and its failure still ends the s
   }, square(1.0), 1e-9) fails :zero_or_jump(_)
 }
 
-// On so coarse a grid, roots often repeat, and often lie on a dividing line.
-type GridLine = Int where -5 <= it <= 5
-
 test "a polynomial's roots are found without leaving the region" (
   points: List<(GridLine, GridLine)>,
   is_wide: Bool,
@@ -154,12 +151,5 @@ test "a polynomial's roots are found without leaving the region" (
     square(4.5)
   }
 
-  var has_left = false
-  found = zeros.find(z => {
-    if not region.contains(z) { has_left = true }
-    product(roots, z)
-  }, region, 1e-6)
-
-  expect_located(found, roots.filter(root => region.contains(root)), 1e-6)
-  expect not has_left
+  expect_found(z => product(roots, z), region, roots, 1e-6)
 }

@@ -1,29 +1,10 @@
 // The function is never called outside the region, however badly the search goes.
 
 import random
-import zeros { Complex, Findings, Problem, Rectangle }
-import ./helpers { product, square }
+import zeros { Complex, Problem, Rectangle }
+import ./helpers { Stop, Watch, is_on_boundary, product, square }
 
-data OutOfCalls {}
-
-// Searches, and expects every call of `f` to be in the region. The call after `budget` fails, and
-// has to be the last.
-fn watched_find(
-  f: fn(Complex) -> Complex,
-  region: Rectangle,
-  tolerance: F64,
-  budget: Int = 200_000,
-  is_real: Bool = false,
-) -> Findings {
-  var calls = 0
-  zeros.find(z => {
-    expect region.left <= z.re <= region.right and region.bottom <= z.im <= region.top
-    expect calls <= budget
-    calls += 1
-    if calls > budget { fail OutOfCalls {} }
-    f(z)
-  }, region, tolerance, is_real: is_real)
-}
+fn watch_square() -> Watch { Watch { region: square(1.0), budget: 200_000 } }
 
 // A point this far inside a side or a corner of the square that reaches to 1.
 fn near_boundary(gap: F64) -> Complex {
@@ -32,19 +13,19 @@ fn near_boundary(gap: F64) -> Complex {
 
 test "a zero that's left unresolved by the boundary doesn't draw a call outside" {
   root = near_boundary(1e-12)
-  found = watched_find(z => z - root, square(1.0), 1e-30)
+  found = watch_square().find(z => z - root, 1e-30)
   expect found.unresolved is [rest] and rest.reason == :no_clear_line and rest.box.contains(root)
 }
 
 test "nor does a zero that rounding blurs" {
   root = near_boundary(1e-4)
-  found = watched_find(z => (z - root).exp() - 1 - (z - root), square(1.0), 1e-12)
+  found = watch_square().find(z => (z - root).exp() - 1 - (z - root), 1e-12)
   expect found.unresolved is [rest] and rest.count == 2 and rest.box.contains(root)
 }
 
 test "nor does a pole inside" {
   pole = near_boundary(0.01)
-  found = watched_find(z => (z + pole).powi(2) / (z - pole), square(1.0), 1e-9)
+  found = watch_square().find(z => (z + pole).powi(2) / (z - pole), 1e-9)
   expect found.unresolved is [rest] and rest.reason == :pole_inside
 }
 
@@ -52,37 +33,31 @@ test "nor does a pole inside" {
 test "nor do counts that disagree" {
   root = near_boundary(1e-3)
   var is_counted = false
-  found = watched_find(z => {
+  found = watch_square().find(z => {
     if square(0.999).contains(z) { is_counted = true }
     product(List.filled(if is_counted { 3 } else { 2 }, root), z)
-  }, square(1.0), 1e-9)
+  }, 1e-9)
 
   expect found.unresolved is [rest] and rest.reason == :counts_disagree
 }
 
 test "a call that fails on the boundary hasn't looked beyond it" {
   at = near_boundary(0.0)
-  expect watched_find(z => z - at, square(1.0), 1e-9) fails Problem.zero_or_jump(_)
-  expect watched_find(z => (z - at * 0.999).sqrt(), square(1.0), 1e-9) fails Problem.zero_or_jump(_)
-  expect watched_find(z => 1 / (z - at * 0.999), square(1.0), 1e-9) fails Problem.poles(1)
-  expect watched_find(
-    z => if (z - at).abs() < 0.5 { z * F64.nan() } else { z },
-    square(1.0),
-    1e-9,
-  ) fails Problem.not_finite(_)
+  expect watch_square().find(z => z - at, 1e-9) fails Problem.zero_or_jump(_)
+  expect watch_square().find(z => (z - at * 0.999).sqrt(), 1e-9) fails Problem.zero_or_jump(_)
+  expect watch_square().find(z => 1 / (z - at * 0.999), 1e-9) fails Problem.poles(1)
+  expect watch_square().find(z => {
+    if (z - at).abs() < 0.5 { z * F64.nan() } else { z }
+  }, 1e-9) fails Problem.not_finite(_)
 }
 
 // The budgets run out in each stage: the region's counts, polishing, confirming and splitting.
 test "wherever the function fails, the search ends there with that failure" {
   roots = [Complex(0.999, 0.999), Complex(0.0, -0.5)]
-  var calls = 0
-  _ = watched_find(z => {
-    calls += 1
-    product(roots, z)
-  }, square(1.0), 1e-9)
-
-  for budget in reverse 0..calls by 7 {
-    expect watched_find(z => product(roots, z), square(1.0), 1e-9, budget) fails OutOfCalls {}
+  var whole = Watch { region: square(1.0), budget: 200_000 }
+  _ = whole.find(z => product(roots, z), 1e-9)
+  for budget in reverse 0..whole.calls by 7 {
+    expect Watch { region: square(1.0), budget }.find(z => product(roots, z), 1e-9) fails Stop {}
   }
 }
 
@@ -110,19 +85,16 @@ fn search_wild_function(edit rng: random.Rng, is_real: Bool = false) {
   root = Complex(left + region.width() * rng.float(), bottom + region.height() * rng.float())
   times = 1 + rng.below(3)
   wildness = F64(10).pow(-3 * rng.float())
-  _ = watched_find(
+  _ = Watch { region, budget: 20_000 }.find(
     z => {
-      is_on_boundary = z.re == left or z.re == right or z.im == bottom or z.im == top
-      if is_on_boundary or rng.float() > wildness {
+      if is_on_boundary(region, z) or rng.float() > wildness {
         ((z - root) / size).powi(times)
       } else {
         Complex(draw_wild(edit rng), draw_wild(edit rng))
       }
     },
-    region,
     max(size * F64(10).powi(-rng.below(18)), 5e-324),
-    20_000,
-    is_real,
+    is_real: is_real,
   ) catch _ {
     return
   }
@@ -142,10 +114,10 @@ test "so is one that's said to be real, though it isn't" (seed: u64) {
 // It once took the product of the two for its error, and called the function at NaN.
 test "a step too long to measure doesn't lead out of the region" {
   region = square(8e307)
-  found = watched_find(z => {
+  found = Watch { ..watch_square(), region }.find(z => {
     if max(z.re.abs(), z.im.abs()) == 8e307 { return z / 8e307 * 1e-300 }
     (Complex(1.0, 1.0) - z / 1.5e308) * 1e300
-  }, region, 1e300)
+  }, 1e300)
 
   expect found.unresolved is [rest] and rest.box == region and rest.count == 1
 }

@@ -2,7 +2,7 @@
 
 import math { pi }
 import zeros { Complex, Rectangle }
-import ./helpers { expect_located }
+import ./helpers { expect_located, right_half }
 
 // The zeros are the values of Lambert's W at -2, here from mpmath.
 test "the modes of a delayed system" {
@@ -19,10 +19,10 @@ test "the modes of a delayed system" {
 }
 
 test "a delayed system turns unstable as its gain passes pi / 2" {
-  right_half = Rectangle { left: 0.0, right: 3.0, bottom: -3.0, top: 3.0 }
-  expect zeros.count(s => s + (pi / 2 - 1e-9) * (-s).exp(), right_half) == 0
-  expect zeros.count(s => s + (pi / 2 + 1e-9) * (-s).exp(), right_half) == 2
-  expect zeros.count(s => s + pi / 2 * (-s).exp(), right_half) fails :zero_or_jump(_)
+  region = right_half(3.0)
+  expect zeros.count(s => s + (pi / 2 - 1e-9) * (-s).exp(), region) == 0
+  expect zeros.count(s => s + (pi / 2 + 1e-9) * (-s).exp(), region) == 2
+  expect zeros.count(s => s + pi / 2 * (-s).exp(), region) fails :zero_or_jump(_)
 }
 
 // The zeros are at pi n + i ln(reflection), and so just under the top of the region.

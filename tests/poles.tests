@@ -3,21 +3,7 @@
 import math { tau }
 import random
 import zeros { Complex, Rectangle }
-import ./helpers { expect_located, product, square }
-
-// Counting and locating both have to give just these zeros, without leaving the region.
-fn expect_found(f: fn(Complex) -> Complex, region: Rectangle, roots: [Complex], tolerance: F64) {
-  expect zeros.count(z => value_inside(f, region, z), region) == roots.size
-  found = zeros.find(z => value_inside(f, region, z), region, tolerance)
-  expect_located(found, roots, tolerance)
-}
-
-fn value_inside(f: fn(Complex) -> Complex, region: Rectangle, z: Complex) -> Complex {
-  expect region.contains(z)
-  f(z)
-}
-
-fn right_half(reach: F64) -> Rectangle { Rectangle { ..square(reach), left: 0.0 } }
+import ./helpers { expect_found, expect_located, product, right_half, square }
 
 // A lightly damped mode with delayed feedback.
 fn feedback(gain: F64, damping: F64, s: Complex) -> Complex {

@@ -1,5 +1,5 @@
 import zeros { Complex, Rectangle }
-import ./helpers { expect_located, square }
+import ./helpers { Watch, expect_located, square }
 
 test "a simple zero is polished far beyond a loose tolerance" {
   found = zeros.find(z => z.exp() - 2, square(3.0), 1e-3)
@@ -11,18 +11,14 @@ test "a zero takes a few hundred calls, however often it's repeated" {
   times = each(1, 2, 3, 7)
   max_step = each(some(F64.infinity()), none)
   root = Complex(0.31, -0.47)
-  var calls = 0
-  found = zeros.find(z => {
-    calls += 1
-    (z - root).sin().powi(times) * z.exp()
-  }, square(1.0), 1e-12, max_step)
-
+  var watch = Watch { region: square(1.0) }
+  found = watch.find(z => (z - root).sin().powi(times) * z.exp(), 1e-12, max_step)
   expect_located(found, List.filled(times, root), 1e-12)
   expect found.zeros is [zero] and (zero.at - root).abs() < 1e-15
 
   // With no step limit, the region's count also looks out for poles just outside.
   lookout_calls = if max_step is none { 4000 } else { 0 }
-  expect calls < 300 + 150 * times + lookout_calls
+  expect watch.calls < 300 + 150 * times + lookout_calls
 }
 
 // Their mean is a zero too, so polishing stops there at once, and only the count can object.

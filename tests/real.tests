@@ -1,8 +1,11 @@
 // A function that's said to be real has exactly real zeros, and exact conjugate pairs.
 
 import math { pi }
-import zeros { Complex, Findings, Rectangle }
-import ./helpers { expect_listed, expect_mirrored, product, square, with_conjugates }
+import zeros { Complex, Findings, Problem, Rectangle }
+import ./helpers {
+  GridLine, Watch, expect_found, expect_listed, expect_mirrored, product, right_half, square,
+  with_conjugates,
+}
 
 test "a delayed system's modes come in exact pairs, the lower first" {
   region = Rectangle { left: -2.0, right: 3.0, bottom: -10.0, top: 10.0 }
@@ -49,14 +52,14 @@ test "repeated zeros are exactly real, or in exact pairs" {
 }
 
 test "a pair beside poles just outside is found" {
-  region = Rectangle { ..square(10.0), left: 0.0 }
+  region = right_half(10.0)
   found =
     zeros.find(s => 1 + 0.01 * (-s).exp() / (s * s + 0.004 * s + 1), region, 1e-9, is_real: true)
   expect_listed(found, [(0.0021940914, -1.0026874825, 1), (0.0021940914, 1.0026874825, 1)])
 }
 
 test "a real zero on the boundary fails the call, just as it does without the promise" {
-  region = each(Rectangle { ..square(3.0), left: 0.0 }, Rectangle { ..square(3.0), bottom: 0.0 })
+  region = each(right_half(3.0), Rectangle { ..square(3.0), bottom: 0.0 })
   _ = zeros.find(s => s * (s + 2 * (-s).exp()), region, 1e-10) catch problem {
     expect problem is :zero_or_jump(z) and z.abs() < 1e-13
     expect zeros.find(s => s * (s + 2 * (-s).exp()), region, 1e-10, is_real: true) fails problem
@@ -65,9 +68,6 @@ test "a real zero on the boundary fails the call, just as it does without the pr
 
   expect false
 }
-
-// On so coarse a grid, roots often repeat, and often lie on a dividing line.
-type GridLine = Int where -5 <= it <= 5
 
 // The region may be symmetric or lopsided, or lie to one side of the axis.
 test "a real polynomial's roots are mirrored in any region, without leaving it" (
@@ -87,13 +87,7 @@ test "a real polynomial's roots are mirrored in any region, without leaving it" 
     }
   }
 
-  found = zeros.find(z => {
-    expect region.contains(z)
-    product(roots, z)
-  }, region, 1e-6, is_real: true)
-
-  expect found.unresolved == []
-  expect_mirrored(found, roots.filter(root => region.contains(root)), 1e-6)
+  expect_found(z => product(roots, z), region, roots, 1e-6, is_real: true)
 }
 
 // A delay that's spread over time gives such a formula, and the right half plane has 0 on its side.
@@ -101,7 +95,7 @@ test "a function that's 0 / 0 where the boundary meets the axis has its zeros fo
   region = Rectangle { left: 0.0, right: 30.0, bottom: -100.0, top: 100.0 }
   plain = zeros.find(s => s + 30 * (1 - (-s).exp()) / s, region, 1e-12)
   found = zeros.find(s => s + 30 * (1 - (-s).exp()) / s, region, 1e-10, is_real: true)
-  expect plain.zeros.size == 2 and found.unresolved == []
+  expect plain.zeros.size == 2
   expect_mirrored(found, with_conjugates([plain.zeros[0].at]), 1e-10)
 }
 
@@ -111,34 +105,32 @@ test "so does a smooth one, on either side" {
   roots = with_conjugates([Complex(-end / 2, 0.0), Complex(-end * 0.7, 0.5)])
   found =
     zeros.find(z => product(roots, z) * (z - end) / (z - end), square(1.0), 1e-10, is_real: true)
-  expect found.unresolved == []
   expect_mirrored(found, roots, 1e-10)
 }
 
-// It fails with the very problem that makes a walk round half a box give way to a whole one.
-const out_of_calls = zeros.Problem.not_finite(Complex(9.0, 9.0))
-
-fn find_with_budget(budget: Int) -> Findings {
+// Searches for a real function's zeros, but has it fail with `failure` once the budget is spent.
+fn find_failing_with(failure: Problem, budget: Int) -> Findings {
   roots = with_conjugates([Complex(0.5, 0.0), Complex(-0.5, 0.7), Complex(0.2, 1.5)])
-  var calls = 0
+  region = Rectangle { ..square(1.0), top: 2.0 }
+  var watch = Watch { region, budget }
   zeros.find(
     z => {
-      expect calls <= budget
-      calls += 1
-      if calls > budget { fail out_of_calls }
+      watch.note(z) catch _ { fail failure }
       product(roots, z)
     },
-    Rectangle { ..square(1.0), top: 2.0 },
+    region,
     1e-9,
     F64.infinity(),
     is_real: true,
   )
 }
 
-test "the function's own failure ends the search, wherever that comes" {
+// It fails with the very problem that makes a walk round half a box give way to a whole one.
+test "a real function's own failure ends the search, wherever that comes" {
+  failure = Problem.not_finite(Complex(9.0, 9.0))
   for budget in 0..5000 by 7 {
-    found = find_with_budget(budget) catch problem {
-      expect problem == out_of_calls
+    found = find_failing_with(failure, budget) catch problem {
+      expect problem == failure
       continue
     }
 
@@ -154,7 +146,5 @@ test "a zero just above a side that's on the axis isn't taken for a real one" {
   roots = with_conjugates([Complex(0.3, F64(10).powi(-each(1..12))), Complex(0.31, 0.2)])
   region = each(Rectangle { ..square(1.0), bottom: 0.0 }, Rectangle { ..square(1.0), top: 0.0 })
   tolerance = each(10.0, 0.5, 1e-3)
-  found = zeros.find(z => product(roots, z), region, tolerance, is_real: true)
-  expect found.unresolved == []
-  expect_mirrored(found, roots.filter(root => region.contains(root)), tolerance)
+  expect_found(z => product(roots, z), region, roots, tolerance, is_real: true)
 }

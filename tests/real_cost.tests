@@ -2,34 +2,20 @@
 
 import math { tau }
 import zeros { Complex, Rectangle }
-import ./helpers { expect_mirrored, with_conjugates }
+import ./helpers { Watch, expect_mirrored, with_conjugates }
 
-data Cost { real_calls: Int, plain_calls: Int }
+data Saving { real_calls: Int, plain_calls: Int }
 
 // Expects this many pairs, and the same zeros whether or not the function is said to be real.
-fn cost_of(
+fn saving_of(
   f: fn(Complex) -> Complex,
   region: Rectangle,
   pairs: Int,
   max_step: F64? = none,
-) -> Cost {
-  var real_calls = 0, plain_calls = 0
-  real = zeros.find(
-    z => {
-      real_calls += 1
-      f(z)
-    },
-    region,
-    1e-10,
-    max_step,
-    is_real: true,
-  )
-
-  plain = zeros.find(z => {
-    plain_calls += 1
-    f(z)
-  }, region, 1e-10, max_step)
-
+) -> Saving {
+  var real_watch = Watch { region }, plain_watch = Watch { region }
+  real = real_watch.find(f, 1e-10, max_step, is_real: true)
+  plain = plain_watch.find(f, 1e-10, max_step)
   expect real.count == plain.count and real.unresolved == [] and real.zeros.size == plain.zeros.size
   for zero in plain.zeros {
     expect real.zeros.any(other => {
@@ -39,17 +25,17 @@ fn cost_of(
 
   upper = real.zeros.filter(zero => zero.at.im > 0)
   expect upper.count(zero => real.zeros.any(other => other.at == zero.at.conj())) == pairs
-  Cost { real_calls, plain_calls }
+  Saving { real_calls: real_watch.calls, plain_calls: plain_watch.calls }
 }
 
-fn Cost.saves_a_third(self) -> Bool { 3 * @real_calls <= 2 * @plain_calls }
+fn Saving.is_a_third(self) -> Bool { 3 * @real_calls <= 2 * @plain_calls }
 
 const column = Rectangle { left: -8.0, right: 3.0, bottom: -1000.0, top: 1000.0 }
 
 test "159 pairs take at most 69,000 calls, and as many as ever without the promise" {
   expect zeros.count(s => s + 2 * (-s).exp(), column) == 318
-  cost = cost_of(s => s + 2 * (-s).exp(), column, 159)
-  expect cost.real_calls <= 69_000 and cost.plain_calls == 104_528
+  saving = saving_of(s => s + 2 * (-s).exp(), column, 159)
+  expect saving.real_calls <= 69_000 and saving.plain_calls == 104_528
 }
 
 test "a third is saved with a step limit, or in a lopsided region" {
@@ -60,12 +46,12 @@ test "a third is saved with a step limit, or in a lopsided region" {
     (Rectangle { ..column, bottom: -1200.0 }, none),
   )
 
-  expect cost_of(s => s + 2 * (-s).exp(), region, 159, max_step).saves_a_third()
+  expect saving_of(s => s + 2 * (-s).exp(), region, 159, max_step).is_a_third()
 }
 
 test "a third is saved for pairs round a circle" {
   region = Rectangle { left: -1.2, right: 1.2, bottom: -1.2, top: 1.2 }
-  expect cost_of(z => z.powi(400) - 1, region, 199).saves_a_third()
+  expect saving_of(z => z.powi(400) - 1, region, 199).is_a_third()
 }
 
 // Each pair is at a multiple of pi, and about `height` from the axis. Such pairs share their boxes
@@ -73,12 +59,12 @@ test "a third is saved for pairs round a circle" {
 test "a third is saved for a row of pairs along the axis, however near it they are" {
   (height, reach) = each((1.0, 2.0), (0.1, 0.3), (0.1, 1.0), (1e-3, 3e-3), (1e-5, 1.0))
   region = Rectangle { left: -1.0, right: 627.0, bottom: -reach, top: reach }
-  expect cost_of(z => z.sin().powi(2) + height * height, region, 200).saves_a_third()
+  expect saving_of(z => z.sin().powi(2) + height * height, region, 200).is_a_third()
 }
 
 test "a third is saved with real zeros between the pairs" {
   region = Rectangle { left: -1.0, right: 1255.0, bottom: -3.0, top: 3.0 }
-  expect cost_of(z => (z.cos() - 2) * (z / 2).cos(), region, 200).saves_a_third()
+  expect saving_of(z => (z.cos() - 2) * (z / 2).cos(), region, 200).is_a_third()
 }
 
 // Each pair is at a multiple of 2 pi.
@@ -87,9 +73,8 @@ test "a row of pairs saves a third in a symmetric region, and costs no more in a
   region = Rectangle { left: -1.0, right: 1300.0, bottom: -2.0, top }
   found = zeros.find(s => s.cos() - 2, region, 1e-10, is_real: true)
   upper = List.filled_by(207, k => Complex(tau * F64(k), F64(2).acosh()))
-  expect found.unresolved == []
   expect_mirrored(found, with_conjugates(upper), 1e-10)
 
-  cost = cost_of(s => s.cos() - 2, region, 207)
-  expect if top == 2 { cost.saves_a_third() } else { cost.real_calls <= cost.plain_calls }
+  saving = saving_of(s => s.cos() - 2, region, 207)
+  expect if top == 2 { saving.is_a_third() } else { saving.real_calls <= saving.plain_calls }
 }

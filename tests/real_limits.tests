@@ -2,23 +2,16 @@
 
 import random
 import zeros { Complex, Rectangle }
-import ./helpers { expect_mirrored, product, square, with_conjugates }
-
-fn expect_found(roots: [Complex], region: Rectangle, tolerance: F64) -> zeros.Findings {
-  found = zeros.find(z => {
-    expect region.contains(z)
-    product(roots, z)
-  }, region, tolerance, is_real: true)
-
-  expect found.unresolved == []
-  expect_mirrored(found, roots.filter(root => region.contains(root)), tolerance)
-  found
+import ./helpers {
+  Watch, expect_found, expect_mirrored, expect_mirrored_or_unresolved, product, square,
+  with_conjugates,
 }
 
 test "the tolerance decides whether a pair is told from a double real zero" {
   roots = with_conjugates([Complex(0.3, 1e-8)])
   (tolerance, multiplicities) = each((1e-10, [1, 1].list()), (1e-5, [2].list()))
-  found = expect_found(roots, square(1.0), tolerance)
+  found = Watch { region: square(1.0) }.find(z => product(roots, z), tolerance, is_real: true)
+  expect_mirrored(found, roots, tolerance)
   expect found.zeros.map(zero => zero.multiplicity) == multiplicities
 }
 
@@ -26,7 +19,9 @@ test "the tolerance decides whether a pair is told from a double real zero" {
 test "a zero whose conjugate is just outside is given alone" {
   roots = with_conjugates([Complex(0.3, 2e-9), Complex(-0.4, 0.0)])
   region = each(Rectangle { ..square(1.0), bottom: -1e-9 }, Rectangle { ..square(1.0), top: 1e-9 })
-  found = expect_found(roots, region, each(1e-12, 1e-3, 10.0))
+  tolerance = each(1e-12, 1e-3, 10.0)
+  found = Watch { region }.find(z => product(roots, z), tolerance, is_real: true)
+  expect_mirrored(found, roots.filter(root => region.contains(root)), tolerance)
   expect found.zeros.size == 2 and found.zeros.count(zero => zero.at.im == 0) == 1
 }
 
@@ -34,27 +29,29 @@ test "a region that's lopsided by just one float has its pairs mirrored" {
   roots = with_conjugates([Complex(0.3, 0.5), Complex(-0.4, 0.0)])
   more = F64(1).nextafter(2.0)
   region = each(Rectangle { ..square(1.0), top: more }, Rectangle { ..square(1.0), bottom: -more })
-  expect expect_found(roots, region, 1e-10).count == 3
+  found = Watch { region }.find(z => product(roots, z), 1e-10, is_real: true)
+  expect_mirrored(found, roots, 1e-10)
 }
 
 // The line that cuts off a lopsided region's excess can't be moved.
 test "a zero beside the mirror image of the nearer side is found" {
   height = 1 + each(1e-4, 1e-12, -1e-4, -1e-12)
-  roots = List.filled(each(1, 2), Complex(0.3, height)) + [Complex(-0.4, 0.0)].list()
-  _ = expect_found(with_conjugates(roots), Rectangle { ..square(1.0), top: 2.0 }, 1e-10)
+  upper = List.filled(each(1, 2), Complex(0.3, height))
+  roots = with_conjugates(upper + [Complex(-0.4, 0.0)].list())
+  region = Rectangle { ..square(1.0), top: 2.0 }
+  expect_found(z => product(roots, z), region, roots, 1e-10, is_real: true)
 }
 
 test "that line is tried again in other steps, if the function is 0 / 0 in the middle of it" {
   region = Rectangle { ..square(1.0), top: each(2.0, 3.0, 5.0) }
   found = zeros.find(z => (z - 0.5) * (z * z + 1) / (z * z + 1), region, 1e-10, is_real: true)
-  expect found.unresolved == []
   expect_mirrored(found, [Complex(0.5, 0.0)], 1e-10)
 }
 
 test "a tolerance finer than the floats leaves each zero in its own unresolved box" {
   roots = with_conjugates([Complex(0.3, 0.4), Complex(-0.4, 0.0)])
   found = zeros.find(z => product(roots, z), square(1.0), 1e-30, is_real: true)
-  expect_mirrored(found, roots, 1e-30)
+  expect_mirrored_or_unresolved(found, roots, 1e-30)
   expect found.unresolved.size == 3 and found.unresolved.all(rest => rest.box.width() < 1e-13)
 }
 
@@ -63,7 +60,6 @@ test "real zeros and pairs are exact at any scale" {
   roots = with_conjugates([Complex(0.3, 0.6), Complex(-0.4, 0.0)])
   region = Rectangle { ..square(size), bottom: -size * each(1.0, 0.8) }
   found = zeros.find(z => product(roots, z / size), region, size * 1e-9, is_real: true)
-  expect found.unresolved == []
   expect_mirrored(found, roots.map(root => root * size), size * 1e-9)
 }
 
@@ -83,6 +79,8 @@ test "a drawn polynomial's roots are mirrored, at any tolerance" (seed: u64) {
     }
 
     region = Rectangle { ..square(1.0), bottom, top }
-    _ = expect_found(with_conjugates(roots), region, F64(10).pow(1 - 13 * rng.float()))
+    roots = with_conjugates(roots)
+    tolerance = F64(10).pow(1 - 13 * rng.float())
+    expect_found(z => product(roots, z), region, roots, tolerance, is_real: true)
   }
 }

@@ -2,28 +2,20 @@
 
 import random
 import zeros { Complex, Rectangle }
-import ./helpers { expect_mirrored, product, square, with_conjugates }
+import ./helpers { expect_found, expect_mirrored, product, square, with_conjugates }
 
-fn expect_found(region: Rectangle, roots: [Complex], poles: [Complex], tolerance: F64) {
-  found = zeros.find(z => product(roots, z) / product(poles, z), region, tolerance, is_real: true)
-  expect found.unresolved == []
-  expect_mirrored(found, roots.filter(root => region.contains(root)), tolerance)
-}
-
-// A fold along the axis once stepped over both, and left each on the side of an unresolved box.
+// A walk along the axis can step over both, and would leave each on the side of an unresolved box.
 test "two real zeros beside two real poles aren't taken for a pair" {
   side = each(1.0, -1.0)
-  (top, roots, poles) = each(
+  (top, root_parts, pole_parts) = each(
     (0.874, [0.999_711, 0.999_120_5], [1.001_080_5, 1.000_49]),
     (0.7637, [0.999_864_15, 0.999_811_86], [1.000_095_2, 1.000_663_5]),
   )
 
-  expect_found(
-    Rectangle { ..square(1.0), bottom: -top, top },
-    roots.map(re => Complex(re * side, 0.0)),
-    poles.map(re => Complex(re * side, 0.0)),
-    1e-9,
-  )
+  roots = root_parts.map(re => Complex(re * side, 0.0))
+  poles = pole_parts.map(re => Complex(re * side, 0.0))
+  region = Rectangle { ..square(1.0), bottom: -top, top }
+  expect_found(z => product(roots, z) / product(poles, z), region, roots, 1e-9, is_real: true)
 }
 
 // The region's longer side is 2. Up to three poles are crowded where a side meets the axis, or one
@@ -55,7 +47,9 @@ fn search_beside_poles(edit rng: random.Rng) {
   }
 
   tolerance = F64(10).pow(-1 - 10 * rng.float())
-  expect_found(region, with_conjugates(roots), with_conjugates(poles), tolerance)
+  roots = with_conjugates(roots)
+  poles = with_conjugates(poles)
+  expect_found(z => product(roots, z) / product(poles, z), region, roots, tolerance, is_real: true)
 }
 
 test "poles outside don't hide a real function's zeros, on the axis or off it" (seed: u64) {
@@ -68,7 +62,6 @@ test "a step limit of the distance between them reveals a closer pair, on the ax
   roots = with_conjugates([Complex(0.000_995, each(0.0, 0.3))])
   poles = roots.map(root => root + 1e-5)
   found = zeros.find(z => product(roots, z) / product(poles, z), strip, 1e-9, 1e-5, is_real: true)
-  expect found.unresolved == []
   expect_mirrored(found, roots, 1e-9)
 }
 
@@ -86,7 +79,6 @@ test "a region that's barely lopsided has its pairs found beside their poles" {
     is_real: true,
   )
 
-  expect found.unresolved == []
   expect_mirrored(found, with_conjugates([Complex(-0.64, 0.9999), Complex(0.5, 0.9995)]), 1e-9)
 }
 
@@ -109,6 +101,8 @@ test "every box holds what's reported, however thin a lopsided region's excess i
     }
 
     region = Rectangle { ..square(1.0), bottom, top }
-    expect_found(region, with_conjugates(roots), with_conjugates(poles), 1e-9)
+    roots = with_conjugates(roots)
+    poles = with_conjugates(poles)
+    expect_found(z => product(roots, z) / product(poles, z), region, roots, 1e-9, is_real: true)
   }
 }

@@ -4,7 +4,7 @@ import zeros { Complex, Interval, Span }
 import ./helpers { square }
 import ./sweeps { Setup }
 
-const unit = Setup { region: square(1.0), range: Interval { from: 0.0, to: 1.0 } }
+const unit = Setup(square(1.0), 0.0, 1.0)
 
 // The reason that each unresolved gap gives.
 fn reasons(spans: [Span]) -> List<Text> {

@@ -4,9 +4,7 @@
 import math { pi }
 import random
 import zeros { Complex, Interval, Rectangle, Span }
-import ./helpers {
-  expect_listed, expect_located, expect_mirrored, product, square, with_conjugates,
-}
+import ./helpers { expect_found, expect_listed, product, right_half, square, with_conjugates }
 import ./sweeps { Setup, counts, crossing, expect_gap }
 
 // Feedback through a delay that's spread from 1 to 2 with a triangular weight.
@@ -62,22 +60,25 @@ fn draw_roots(edit rng: random.Rng, region: Rectangle) -> List<Complex> {
 }
 
 // If the region can be counted, expects every zero to be located, with and without the promise.
-fn expect_all_found(edit rng: random.Rng, formula: Formula, region: Rectangle) {
+fn expect_found_if_countable(edit rng: random.Rng, formula: Formula, region: Rectangle) {
   roots = draw_roots(edit rng, region)
-  inside = roots.filter(root => region.contains(root))
   tolerance = F64(10).pow(-10 * rng.float())
   max_step = [none, some(F64.infinity()), some(0.125)][rng.below(3)]
-  count = zeros.count(z => product(roots, z) * formula.value(z), region, max_step) catch problem {
+  _ = zeros.count(z => product(roots, z) * formula.value(z), region, max_step) catch problem {
     expect problem is :zero_or_jump(z) | :not_finite(z) and z.abs() < 1e-3
     return
   }
 
-  expect count == inside.size
-  plain = zeros.find(z => product(roots, z) * formula.value(z), region, tolerance, max_step)
-  expect_located(plain, inside, tolerance)
-  real = zeros.find(z => product(roots, z) * formula.value(z), region, tolerance, max_step, true)
-  expect real.unresolved == []
-  expect_mirrored(real, inside, tolerance)
+  for is_real in [false, true] {
+    expect_found(
+      z => product(roots, z) * formula.value(z),
+      region,
+      roots,
+      tolerance,
+      max_step,
+      is_real,
+    )
+  }
 }
 
 test "the promise loses no zero when the left side or a dividing line passes a 0 / 0" (
@@ -90,7 +91,7 @@ test "the promise loses no zero when the left side or a dividing line passes a 0
     left = draw_offset(edit rng) - right * [0.0, 0.0, 1.0, 1 / 3.0][rng.below(4)]
     top = 0.1 + rng.float()
     bottom = -top * [1.0, 0.1 + rng.float()][rng.below(2)]
-    expect_all_found(edit rng, formula, Rectangle { left, right, bottom, top })
+    expect_found_if_countable(edit rng, formula, Rectangle { left, right, bottom, top })
   }
 }
 
@@ -126,7 +127,7 @@ test "nor when the nearer side of a lopsided region just clears the blur" (seed:
     (bottom, top) = if rng.below(2) == 0 { (-nearer, further) } else { (-further, nearer) }
     width = 0.2 + rng.float()
     left = -width * [0.0, 0.5, 1.0][rng.below(3)]
-    expect_all_found(edit rng, :void, Rectangle { left, right: left + width, bottom, top })
+    expect_found_if_countable(edit rng, :void, Rectangle { left, right: left + width, bottom, top })
   }
 }
 
@@ -140,7 +141,7 @@ test "nor when the right side passes a 0 / 0" (formula: Formula, seed: u64) {
     top = F64(30).pow(-rng.float())
     bottom = -top * [1.0, 1 / 3.0, 3.0, 0.1 + rng.float()][rng.below(4)]
     region = Rectangle { left: -0.2 - rng.float(), right: draw_offset(edit rng), bottom, top }
-    expect_all_found(edit rng, formula, region)
+    expect_found_if_countable(edit rng, formula, region)
   }
 }
 
@@ -150,15 +151,14 @@ fn expect_pair_enters(spans: [Span], value: F64, re: F64, frequency: F64) {
 }
 
 test "a sweep places its crossings when the middle of a side is 0 / 0" {
-  region = Rectangle { left: 0.0, right: 10.0, bottom: -10.0, top: 10.0 }
-  setup = Setup { region, range: Interval { from: 1.0, to: 10.0 } }
+  setup = Setup(right_half(10.0), 1.0, 10.0)
   expect_pair_enters(setup.sweep((s, p) => s + p * (1 - (-s).exp()) / s), pi * pi / 2, 0.0, pi)
 }
 
 test "so it does when that's in the rounding error beside one" {
   (left, value) = each((0.0, 2.4526335019), (1e-9, 2.4526335067))
   region = Rectangle { left, right: 20.0, bottom: -20.0, top: 20.0 }
-  setup = Setup { region, range: Interval { from: 1.0, to: 20.0 } }
+  setup = Setup(region, 1.0, 20.0)
   expect_pair_enters(setup.sweep(triangular), value, left, 1.1796427634)
 }
 

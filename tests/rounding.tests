@@ -2,7 +2,7 @@
 
 import random
 import zeros { Complex, Rectangle }
-import ./helpers { expect_accounted_for, expect_mirrored, with_conjugates }
+import ./helpers { Watch, expect_accounted_for, expect_mirrored_or_unresolved, with_conjugates }
 
 // Each has a zero at the origin that's repeated this often, and is worked out by cancellation.
 table Cancelling | multiplicity: Int {
@@ -19,24 +19,12 @@ fn Cancelling.value(self, z: Complex) -> Complex {
   }
 }
 
-data TooManyCalls {}
-
-fn find_within_budget(
-  f: fn(Complex) -> Complex,
-  region: Rectangle,
-  tolerance: F64,
-  is_real: Bool = false,
-) -> zeros.Findings {
-  var calls = 0
-  zeros.find(z => {
-    calls += 1
-    if calls > 30_000 { fail TooManyCalls {} }
-    f(z)
-  }, region, tolerance, is_real: is_real)
-}
+// A search that takes more calls than this has begun to crawl.
+const budget = 30_000
 
 fn search(f: Cancelling, left: F64, bottom: F64, tolerance: F64) -> zeros.Findings {
-  find_within_budget(z => f.value(z), Rectangle { left, right: 1.0, bottom, top: 1.0 }, tolerance)
+  region = Rectangle { left, right: 1.0, bottom, top: 1.0 }
+  Watch { region, budget }.find(z => f.value(z), tolerance)
 }
 
 // Each of these once took over a million calls.
@@ -56,7 +44,7 @@ test "a walk doesn't crawl through rounding error" {
 // floats. A walk could fall into step with that, and keep to the floats that give one of them.
 test "nor does it pick its way between the jumps" {
   region = Rectangle { left: -2.0, right: 1.6, bottom: -2.0, top: 1.5 }
-  found = find_within_budget(z => ((z - 2.375) * z + 1.75) * z - 0.375, region, 1e-8)
+  found = Watch { region, budget }.find(z => ((z - 2.375) * z + 1.75) * z - 0.375, 1e-8)
   expect_accounted_for(found, [0.375, 1.0, 1.0].map(re => Complex(re, 0.0)), 1e-8)
 }
 
@@ -109,11 +97,8 @@ test "a multiplied-out polynomial's repeated zero is soon located or given up" (
     }
 
     tolerance = F64(10).pow(-7 - 3 * rng.float())
-    expect_accounted_for(
-      find_within_budget(z => horner(terms, z), region, tolerance),
-      roots,
-      tolerance,
-    )
+    found = Watch { region, budget }.find(z => horner(terms, z), tolerance)
+    expect_accounted_for(found, roots, tolerance)
   }
 }
 
@@ -122,7 +107,8 @@ test "a dividing line doesn't cut through a blurred zero" {
   roots = List.filled(3, Complex(1.0, 0.0))
   terms = coefficients(roots)
   region = Rectangle { left: 0.999_900_45, right: 1.000_1, bottom: -7e-5, top: 9e-5 }
-  expect_accounted_for(find_within_budget(z => horner(terms, z), region, 1e-9), roots, 1e-9)
+  found = Watch { region, budget }.find(z => horner(terms, z), 1e-9)
+  expect_accounted_for(found, roots, 1e-9)
 }
 
 test "a blurred zero is kept whole, however near it a line is first tried" (seed: u64) {
@@ -139,7 +125,8 @@ test "a blurred zero is kept whole, however near it a line is first tried" (seed
       top: reach * (0.5 + rng.float() / 2),
     }
 
-    expect_accounted_for(find_within_budget(z => horner(terms, z), region, 1e-9), roots, 1e-9)
+    found = Watch { region, budget }.find(z => horner(terms, z), 1e-9)
+    expect_accounted_for(found, roots, 1e-9)
   }
 }
 
@@ -151,8 +138,8 @@ test "a real function's blurred zero is exactly real or given up, and never pass
 ) {
   tolerance = F64(10).powi(-digits)
   region = Rectangle { left: -F64(left) / 1000, right: 1.0, bottom: -F64(bottom) / 1000, top: 1.0 }
-  found = find_within_budget(z => f.value(z), region, tolerance, is_real: true)
-  expect_mirrored(found, List.filled(f.multiplicity, Complex(0.0, 0.0)), tolerance)
+  found = Watch { region, budget }.find(z => f.value(z), tolerance, is_real: true)
+  expect_mirrored_or_unresolved(found, List.filled(f.multiplicity, Complex(0.0, 0.0)), tolerance)
   if digits * f.multiplicity <= 12 { expect found.unresolved == [] }
 }
 
@@ -166,7 +153,7 @@ test "a multiplied-out real polynomial's repeated zeros are mirrored or given up
     top = 1.1 + rng.float()
     region = Rectangle { left: -2.0, right: 1.1 + rng.float(), bottom: -top, top }
     tolerance = F64(10).pow(-7 - 3 * rng.float())
-    found = find_within_budget(z => horner(terms, z), region, tolerance, is_real: true)
-    expect_mirrored(found, roots, tolerance)
+    found = Watch { region, budget }.find(z => horner(terms, z), tolerance, is_real: true)
+    expect_mirrored_or_unresolved(found, roots, tolerance)
   }
 }

@@ -1,7 +1,7 @@
 // What's reported has to be backed by calls of the function, which these tests watch from outside.
 
 import random
-import zeros { Complex, Problem, Rectangle }
+import zeros { Complex, Rectangle }
 import ./helpers { product, square }
 
 // Expects samples at each corner of the box, and all along its sides at most `max_step` apart.

@@ -1,17 +1,9 @@
 // The cases that the owner gave for a sweep.
 
 import math { pi }
-import zeros { Complex, Crossing, Interval, Problem, Rectangle }
-import ./helpers { square }
+import zeros { Complex, Crossing, Interval, Rectangle }
+import ./helpers { Stop, Watch, right_half, square }
 import ./sweeps { Setup, counts, crossing, expect_gap }
-
-fn right_half(reach: F64, from: F64, to: F64) -> Setup {
-  Setup { region: Rectangle { ..square(reach), left: 0.0 }, range: Interval { from, to } }
-}
-
-fn on_square(from: F64, to: F64) -> Setup {
-  Setup { region: square(1.0), range: Interval { from, to } }
-}
 
 // A conjugate pair that crosses the imaginary axis.
 fn pair(frequency: F64, change: Int) -> List<Crossing> {
@@ -21,7 +13,7 @@ fn pair(frequency: F64, change: Int) -> List<Crossing> {
 fn delayed(s: Complex, delay: F64) -> Complex { s * s + 0.1 * s + 1 + 0.5 * (-delay * s).exp() }
 
 test "a delayed system has its true margin, and a second stable window" {
-  spans = right_half(3.0, 0.0, 12.0).sweep(delayed)
+  spans = Setup(right_half(3.0), 0.0, 12.0).sweep(delayed)
   expect counts(spans) == [0, 2, 0, 2, 4] and spans.size == 9
   expect_gap(spans[1], 0.2020347680, pair(1.2185743569, 1))
   expect_gap(spans[3], 4.2198191553, pair(0.7106873691, -1))
@@ -30,7 +22,7 @@ test "a delayed system has its true margin, and a second stable window" {
 }
 
 test "a parameter tolerance finer than the floats leaves the gaps unresolved" {
-  setup = Setup { ..right_half(3.0, 0.0, 12.0), parameter_tolerance: 1e-20 }
+  setup = Setup { ..Setup(right_half(3.0), 0.0, 12.0), parameter_tolerance: 1e-20 }
   spans = setup.sweep(delayed)
   expect counts(spans) == [0, 2, 0, 2, 4] and spans.size == 9
   for i in 1..9 by 2 {
@@ -46,29 +38,27 @@ test "a parameter tolerance finer than the floats leaves the gaps unresolved" {
 
 test "a laser's modes all reach their threshold in one gap" {
   region = Rectangle { left: 1.0, right: 10.0, bottom: -3.0, top: 0.0 }
-  spans = Setup { region, range: Interval { from: 0.0, to: 4.0 } }.sweep(
-    (k, p) => 1 - 0.04 * (3 * Complex.i() * k + p).exp()
-  )
+  spans = Setup(region, 0.0, 4.0).sweep((k, p) => 1 - 0.04 * (3 * Complex.i() * k + p).exp())
   expect counts(spans) == [4, 0] and spans.size == 3
   modes = List.filled_by(4, n => crossing(F64(n + 1) * 2 * pi / 3, 0.0, -1))
   expect_gap(spans[1], F64(25).ln(), modes)
 }
 
 test "a double zero enters and leaves by the corners" {
-  spans = on_square(-2.0, 2.0).sweep((z, p) => (z - Complex(p, p)).powi(2))
+  spans = Setup(square(1.0), -2.0, 2.0).sweep((z, p) => (z - Complex(p, p)).powi(2))
   expect counts(spans) == [0, 2, 0] and spans.size == 5
   expect_gap(spans[1], -1.0, [crossing(-1.0, -1.0, 2)])
   expect_gap(spans[3], 1.0, [crossing(1.0, 1.0, -2)])
 }
 
 test "zeros that meet inside don't end a stretch" {
-  spans = on_square(-0.5, 4.0).sweep((z, p) => z * z - p)
+  spans = Setup(square(1.0), -0.5, 4.0).sweep((z, p) => z * z - p)
   expect counts(spans) == [2, 0] and spans.size == 3
   expect_gap(spans[1], 1.0, [crossing(-1.0, 0.0, -1), crossing(1.0, 0.0, -1)])
 }
 
 test "a zero on the boundary at the start of the range gives a narrow unresolved gap" {
-  spans = right_half(11.0, 0.0, 10.0).sweep((s, p) => s + p * (-s).exp())
+  spans = Setup(right_half(11.0), 0.0, 10.0).sweep((s, p) => s + p * (-s).exp())
   expect counts(spans) == [0, 2, 4] and spans.size == 6
   expect spans[0].kind is :unresolved(:uncountable(:zero_or_jump(z))) and z.abs() < 1e-12
   expect spans[0].to <= 1e-8
@@ -77,7 +67,7 @@ test "a zero on the boundary at the start of the range gives a narrow unresolved
 }
 
 test "a zero that stays on the boundary leaves the whole range unresolved" {
-  expect right_half(3.0, 1.0, 2.0).sweep((s, p) => s * (s + p)) is [gap]
+  expect Setup(right_half(3.0), 1.0, 2.0).sweep((s, p) => s * (s + p)) is [gap]
     and gap.kind is :unresolved(:uncountable(:zero_or_jump(z)))
     and z.abs() < 1e-12
 }
@@ -89,56 +79,32 @@ fn expect_window(setup: Setup, opens: F64, closes: F64) {
   expect_gap(spans[3], closes, [crossing(1.0, 0.0, -1)])
 }
 
-test "a short window is seen" { expect_window(on_square(0.0, 1.0), 0.3, 0.3025) }
+test "a short window is seen" { expect_window(Setup(square(1.0), 0.0, 1.0), 0.3, 0.3025) }
 
 // The owner's limit on calls is for a sweep with no step limit. This one takes five times the
 // counts.
 test "a shorter one is seen with a limit on the parameter's step" {
-  setup = Setup { ..on_square(0.0, 1.0), max_parameter_step: 0.0004, max_calls: 7_000_000 }
+  setup = Setup { ..Setup(square(1.0), 0.0, 1.0), max_parameter_step: 0.0004, max_calls: 7_000_000 }
   expect_window(setup, 0.3007, 0.3012)
 }
 
 test "poles just outside don't hide a crossing" {
-  spans =
-    right_half(10.0, 0.001, 0.02).sweep((s, p) => 1 + p * (-s).exp() / (s * s + 0.004 * s + 1))
+  spans = Setup(right_half(10.0), 0.001, 0.02)
+    .sweep((s, p) => 1 + p * (-s).exp() / (s * s + 0.004 * s + 1))
   expect counts(spans) == [0, 2] and spans.size == 3
   expect_gap(spans[1], 0.0047557626, pair(1.0012813888, 1))
 }
 
-fn expect_refused(setup: Setup, problem: Problem) {
-  expect setup.sweep((_, _) => panic("the function was called")) fails problem
-}
-
-test "a bad range is refused before the function is called" {
-  infinity = F64.infinity()
-  (from, to) = each((1.0, 1.0), (2.0, 1.0), (0.0, infinity), (-infinity, 0.0), (F64.nan(), 1.0))
-  expect_refused(right_half(3.0, from, to), :bad_range)
-}
-
-test "so is any other bad argument, and the failure says which" {
-  good = right_half(3.0, 0.0, 12.0)
-  for bad in [0.0, -1.0, F64.nan(), F64.infinity()] {
-    expect_refused(Setup { ..good, parameter_tolerance: bad }, :bad_parameter_tolerance)
-    expect_refused(Setup { ..good, place_tolerance: bad }, :bad_place_tolerance)
-    expect_refused(right_half(bad, 0.0, 12.0), :bad_region)
-  }
-
-  for bad in [0.0, -1.0, F64.nan(), 1e-20] {
-    expect_refused(Setup { ..good, max_step: bad }, :bad_max_step)
-    expect_refused(Setup { ..good, max_parameter_step: bad }, :bad_parameter_step)
-  }
-}
-
-data Stop {}
-
 test "the function's own failure ends the sweep at once" {
-  setup = right_half(3.0, 0.0, 12.0)
-  var calls = 0
-  expect zeros.sweep((s, p) => {
-    calls += 1
-    if calls == 10_000 { fail Stop {} }
-    delayed(s, p)
-  }, setup.region, setup.range, 1e-8, 1e-6) fails Stop {}
-
-  expect calls == 10_000
+  var watch = Watch { region: right_half(3.0), budget: 9_999 }
+  expect zeros.sweep(
+    (s, p) => {
+      watch.note(s)
+      delayed(s, p)
+    },
+    right_half(3.0),
+    Interval { from: 0.0, to: 12.0 },
+    1e-8,
+    1e-6,
+  ) fails Stop {}
 }

@@ -2,7 +2,7 @@
 
 import random
 import zeros { Complex, Interval, Problem, Rectangle }
-import ./helpers { square }
+import ./helpers { right_half, square }
 import ./sweeps { Setup, counts, crossing, expect_gap }
 
 // These functions have no poles, so the cheapest count will do.
@@ -147,7 +147,7 @@ test "a zero and a pole that slide along the boundary aren't taken for a crossin
 // crossings is sure to be tried.
 test "crossings that only rounding puts apart share a gap" {
   range = Interval { from: 0.3 - 1e-9, to: 0.3 + 1e-9 }
-  spans = Setup { ..unit, region: Rectangle { ..square(1.0), left: 0.0 }, range }.sweep((z, p) => {
+  spans = Setup { ..unit, region: right_half(1.0), range }.sweep((z, p) => {
     (z - Complex(p - 0.3 - 3e-13, 0.5)) * (z - Complex(p - 0.3, -0.5))
   })
 

@@ -1,6 +1,7 @@
 // Helpers for the tests of sweeps.
 
 import zeros { Complex, Crossing, Interval, Rectangle, Span }
+import ./helpers { Watch, is_on_boundary }
 
 pub data Setup {
   region: Rectangle,
@@ -13,14 +14,17 @@ pub data Setup {
   max_calls: Int = 4_000_000,
 }
 
+pub fn Setup.new(region: Rectangle, from: F64, to: F64) -> Setup {
+  Setup { region, range: Interval { from, to } }
+}
+
 // Sweeps, and expects the rules that hold for every sweep.
 pub fn Setup.sweep(self, f: fn(Complex, F64) -> Complex) -> List<Span> {
-  var calls = 0, strays = 0
+  var watch = Watch { region: @region, budget: @max_calls }
   spans = zeros.sweep(
     (z, p) => {
-      calls += 1
-      expect calls <= @max_calls
-      if not (@region.contains(z) and @range.from <= p <= @range.to) { strays += 1 }
+      watch.note(z)
+      expect @range.from <= p <= @range.to
       f(z, p)
     },
     @region,
@@ -31,7 +35,6 @@ pub fn Setup.sweep(self, f: fn(Complex, F64) -> Complex) -> List<Span> {
     @max_parameter_step,
   )
 
-  expect strays == 0
   expect spans[0].from == @range.from and spans[spans.size - 1].to == @range.to
   for i, span in spans {
     expect span.from < span.to
@@ -56,11 +59,6 @@ pub fn Setup.sweep(self, f: fn(Complex, F64) -> Complex) -> List<Span> {
   }
 
   spans
-}
-
-pub fn is_on_boundary(region: Rectangle, z: Complex) -> Bool {
-  region.contains(z)
-    and (z.re == region.left or z.re == region.right or z.im == region.bottom or z.im == region.top)
 }
 
 // The count of each stretch.
