@@ -94,7 +94,7 @@ test "a box with no float across it can't be cut" {
   expect Rectangle { left: 0.0, right: 1e-20, bottom: 1.0, top: next }.cut(0.5) is none
 }
 
-test "its tall symmetric box is folded, if the upper part counted twice makes up the count" {
+test "a real function's tall box is folded, if the upper part counted twice makes up the count" {
   tall = Rectangle { ..square, bottom: -4.0, top: 4.0 }
   parent = survey(z => z * (z * z + 9), tall, any_step)
   expect split(z => z * (z * z + 9), parent, any_step, is_real: true) is :folded(middle, upper)
@@ -132,7 +132,7 @@ test "a real function's line is moved if rounding spoils the point where it meet
 }
 
 // Rounding gives this function a zero at 5e-9, which only half a walk comes near enough to see.
-test "its parts are walked all round if their halves don't add up" {
+test "a real function's parts are walked all round if their halves don't add up" {
   box = Rectangle { left: 1e-9, right: 1.0, bottom: -1e-4, top: 1e-4 }
   parent = survey(z => (z - 0.8) * (0.3 - 0.1 - 0.2 + z * z) / (z * z), box, any_step)
   halves =

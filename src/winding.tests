@@ -13,13 +13,13 @@ test "a real function's symmetric box is counted from its upper half" {
   expect (counted.centroid.re - 0.5 * F64(power) / F64(power + 2)).abs() < 0.02
 }
 
-test "it's walked all round if the function is 0 / 0 where a side meets the axis" {
+test "a symmetric box is walked all round if the function is 0 / 0 where a side meets the axis" {
   end = each(box.left, box.right)
   expect survey(z => z * (z - end).sin() / (z - end), box, any_step, may_halve: true).count == 1
 }
 
 // Within 1e-16 of the origin, rounding takes this function smoothly from 0.95 to -0.05.
-test "so it is if rounding error would lead half a walk astray" {
+test "a symmetric box is walked all round if rounding error would lead half a walk astray" {
   beside = each(Rectangle { ..box, left: 4e-17 }, Rectangle { ..box, right: -4e-17 })
   expect survey(z => (z.exp() - 1) / z - 0.05, beside, any_step, may_halve: true).count == 0
 }

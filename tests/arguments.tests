@@ -46,13 +46,13 @@ test "a sweep names its bad arguments one at a time, from the range to the step 
   expect_bad_argument(setup, :bad_max_step)
 }
 
-test "a bad range is refused before the function is called" {
+test "a sweep refuses a bad range" {
   infinity = F64.infinity()
   (from, to) = each((1.0, 1.0), (2.0, 1.0), (0.0, infinity), (-infinity, 0.0), (F64.nan(), 1.0))
   expect_bad_argument(Setup(right_half(3.0), from, to), :bad_range)
 }
 
-test "so is any other bad argument, and the failure says which" {
+test "a sweep refuses a bad tolerance, region or step limit, and says which" {
   good = Setup(right_half(3.0), 0.0, 12.0)
   for bad in [0.0, -1.0, F64.nan(), F64.infinity()] {
     expect_bad_argument(Setup { ..good, parameter_tolerance: bad }, :bad_parameter_tolerance)

@@ -34,7 +34,7 @@ test "a zero that rests at the origin fails every count and search" {
   }
 }
 
-test "it's counted once the side is moved off it" {
+test "a zero at the origin is counted once the side is moved off it" {
   for n in 1..=1000 {
     p = F64(n) / 1000
     expect zeros.count(s => consensus(s, p), Rectangle { ..right_half(3.0), left: 1e-9 }) == 0
@@ -42,7 +42,7 @@ test "it's counted once the side is moved off it" {
   }
 }
 
-test "it leaves a sweep one unresolved gap" {
+test "a zero that rests at the origin leaves a sweep one unresolved gap" {
   range = Interval { from: 0.0, to: 1.0 }
   setup = Setup { region: right_half(3.0), range, parameter_tolerance: each(1e-8, 1e-4) }
   spans = if each(true, false) {

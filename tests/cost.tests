@@ -14,13 +14,12 @@ fn cost_of(f: fn(Complex) -> Complex, region: Rectangle, max_step: F64?) -> Cost
   Cost { count, counting_calls: counting.calls, finding_calls: finding.calls }
 }
 
-// The most that the owner allows is 15,000.
 test "a plain function is counted in a few thousand calls" {
   cost = cost_of(z => z - 0.3, square(1.0), none)
   expect cost.count == 1 and cost.counting_calls <= 3000
 }
 
-test "a plain function stays within that limit on a region of any shape" {
+test "a plain function is counted in at most 15,000 calls on a region of any shape" {
   thin = each(0.1, 1e-3, 1e-9)
   region = each(
     Rectangle { ..square(1.0), left: -thin, right: thin },

@@ -110,7 +110,7 @@ test "a value is refused if either of its parts isn't finite" {
   )
 }
 
-test "bad arguments are refused" {
+test "a count refuses a bad region or step limit" {
   right = each(-1.0, -2.0, F64.infinity(), F64.nan())
   expect zeros.count(z => z, Rectangle { ..square(1.0), right }) fails :bad_region
   expect zeros.count(z => z, square(F64.max_value())) fails :bad_region
@@ -130,7 +130,7 @@ test "a region is refused if any of its edges is out of place" {
   expect zeros.find(z => z, region, 1e-9) fails :bad_region
 }
 
-test "the function's own failure ends the call" {
+test "the function's own failure ends the count" {
   expect zeros.count(z => if z.re > 0 { fail Stop {} } else { z }, square(1.0)) fails Stop {}
 }
 

@@ -17,20 +17,20 @@ test "a zero that's left unresolved by the boundary doesn't draw a call outside"
   expect found.unresolved is [rest] and rest.reason == :no_clear_line and rest.box.contains(root)
 }
 
-test "nor does a zero that rounding blurs" {
+test "a zero that rounding blurs doesn't draw a call outside" {
   root = near_boundary(1e-4)
   found = watch_square().find(z => (z - root).exp() - 1 - (z - root), 1e-12)
   expect found.unresolved is [rest] and rest.count == 2 and rest.box.contains(root)
 }
 
-test "nor does a pole inside" {
+test "a pole inside doesn't draw a call outside" {
   pole = near_boundary(0.01)
   found = watch_square().find(z => (z + pole).powi(2) / (z - pole), 1e-9)
   expect found.unresolved is [rest] and rest.reason == :pole_inside
 }
 
 // The region is counted twice, and by then the function has gained a zero.
-test "nor do counts that disagree" {
+test "counts that disagree don't draw a call outside" {
   root = near_boundary(1e-3)
   var is_counted = false
   found = watch_square().find(z => {
@@ -105,13 +105,13 @@ test "a function that goes wild off the boundary is only called in the region" (
   for _ in 0..10 { search_wild_function(edit rng) }
 }
 
-test "so is one that's said to be real, though it isn't" (seed: u64) {
+test "a wild function that's falsely said to be real is only called in the region" (seed: u64) {
   var rng = random.new(seed)
   for _ in 0..10 { search_wild_function(edit rng, is_real: true) }
 }
 
 // Polishing takes a step whose length overflows, to a value so much smaller that their ratio is 0.
-// It once took the product of the two for its error, and called the function at NaN.
+// The product of the two is NaN, which mustn't become a point to call the function at.
 test "a step too long to measure doesn't lead out of the region" {
   region = square(8e307)
   found = Watch { ..watch_square(), region }.find(z => {

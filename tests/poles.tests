@@ -53,7 +53,7 @@ test "a pair that straddles a thin region isn't taken for a zero that's elsewher
 }
 
 // Here the box that would confirm a double zero holds just one, and the pair.
-test "nor is it taken for a repeat of a zero that's near it" {
+test "a pair that straddles a thin region isn't taken for a repeat of a zero that's near it" {
   strip = Rectangle { left: 0.0, right: 1.0, bottom: 0.0, top: 1e-5 }
   roots = [Complex(0.85, 5e-6), Complex(0.05, 5e-6), Complex(0.12, -5e-5)]
   expect_found(z => product(roots, z) / (z - Complex(0.12, 5e-5)), strip, roots[..2], 0.1)
@@ -226,7 +226,7 @@ test "poles just past a corner don't hide a zero" {
   }
 }
 
-test "a step limit of the distance between them reveals a closer pair" {
+test "a step limit of the distance from a zero to its pole reveals a closer pair" {
   root = Complex(each(0.3, 0.999_99), 0.000_995)
   pole = root + Complex(0.0, 1e-5)
   strip = Rectangle { left: 0.0, right: 1.0, bottom: 0.0, top: 0.001 }
@@ -253,7 +253,7 @@ test "a crowd of poles doesn't hide zeros that are further from it" (seed: u64) 
   }
 }
 
-test "a step limit of the distance to its zeros reveals a crowd" {
+test "a step limit of the distance from a crowd of poles to its zeros reveals them" {
   var rng = random.new(1)
   for pole_count in [4, 6, 12] { expect_crowd_counted(edit rng, pole_count, 1e-4, 1e-4) }
 }

@@ -100,7 +100,7 @@ test "a function that's 0 / 0 where the boundary meets the axis has its zeros fo
 }
 
 // So smooth a function is walked in even steps, which would land on the axis too.
-test "so does a smooth one, on either side" {
+test "a smooth function that's 0 / 0 where either side meets the axis has its zeros found" {
   end = each(-1.0, 1.0)
   roots = with_conjugates([Complex(-end / 2, 0.0), Complex(-end * 0.7, 0.5)])
   found =

@@ -32,7 +32,7 @@ fn Saving.is_a_third(self) -> Bool { 3 * @real_calls <= 2 * @plain_calls }
 
 const column = Rectangle { left: -8.0, right: 3.0, bottom: -1000.0, top: 1000.0 }
 
-test "159 pairs take at most 69,000 calls, and as many as ever without the promise" {
+test "159 pairs take at most 69,000 calls with the promise, and 104,528 without" {
   expect zeros.count(s => s + 2 * (-s).exp(), column) == 318
   saving = saving_of(s => s + 2 * (-s).exp(), column, 159)
   expect saving.real_calls <= 69_000 and saving.plain_calls == 104_528

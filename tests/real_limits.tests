@@ -42,7 +42,7 @@ test "a zero beside the mirror image of the nearer side is found" {
   expect_found(z => product(roots, z), region, roots, 1e-10, is_real: true)
 }
 
-test "that line is tried again in other steps, if the function is 0 / 0 in the middle of it" {
+test "a lopsided region's line is tried again in other steps, if its middle is 0 / 0" {
   region = Rectangle { ..square(1.0), top: each(2.0, 3.0, 5.0) }
   found = zeros.find(z => (z - 0.5) * (z * z + 1) / (z * z + 1), region, 1e-10, is_real: true)
   expect_mirrored(found, [Complex(0.5, 0.0)], 1e-10)

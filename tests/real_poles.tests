@@ -57,7 +57,7 @@ test "poles outside don't hide a real function's zeros, on the axis or off it" (
   for _ in 0..3 { search_beside_poles(edit rng) }
 }
 
-test "a step limit of the distance between them reveals a closer pair, on the axis or off it" {
+test "a step limit reveals a real function's zero that's closer to a pole, on the axis or off it" {
   strip = Rectangle { left: 0.0, right: 0.001, bottom: -0.5, top: each(0.5, 0.6) }
   roots = with_conjugates([Complex(0.000_995, each(0.0, 0.3))])
   poles = roots.map(root => root + 1e-5)

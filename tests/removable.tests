@@ -19,7 +19,7 @@ test "a real function's pair is found with a side just beside a 0 / 0" {
   expect_listed(found, [(1.1597294097, -1.7067310691, 1), (1.1597294097, 1.7067310691, 1)])
 }
 
-test "so are its real zeros" {
+test "a real function's real zeros are found with a side just beside a 0 / 0" {
   region = Rectangle { left: 1e-9, right: 20.0, bottom: -1.0, top: 1.0 }
   found = zeros.find(s => s.sin() / s.powi(3) - s.cos() / (s * s), region, 1e-10, is_real: true)
   roots = [4.4934094579, 7.7252518369, 10.9041216594, 14.0661939128, 17.2207552719]
@@ -105,7 +105,7 @@ test "a zero isn't lost when a lopsided region's corner is near a 0 / 0" {
   expect found.zeros is [lone] and (lone.at - Complex(1.1597294097, im)).abs() <= 1e-10
 }
 
-test "nor when it has a real zero too, and has to be split" {
+test "a lopsided region with a corner near a 0 / 0 loses no zero when it has to be split" {
   region = Rectangle {
     left: each(0.0, 1e-9),
     right: 20.0,
@@ -120,7 +120,9 @@ test "nor when it has a real zero too, and has to be split" {
     and real.at.im.bits() == 0
 }
 
-test "nor when the nearer side of a lopsided region just clears the blur" (seed: u64) {
+test "the promise loses no zero when a lopsided region's nearer side just clears a blur" (
+  seed: u64,
+) {
   var rng = random.new(seed)
   for _ in 0..10 {
     (nearer, further) = (4e-7 * F64(100).pow(rng.float()), 0.1 + rng.float())
@@ -132,7 +134,7 @@ test "nor when the nearer side of a lopsided region just clears the blur" (seed:
 }
 
 // A smooth function is walked in even steps along the right side, and they land on its middle.
-test "nor when the right side passes a 0 / 0" (formula: Formula, seed: u64) {
+test "the promise loses no zero when the right side passes a 0 / 0" (formula: Formula, seed: u64) {
   // As it's worked out, this one has a zero too near a pole for a count to be sure of it.
   if formula is :steady { return }
 
@@ -155,7 +157,7 @@ test "a sweep places its crossings when the middle of a side is 0 / 0" {
   expect_pair_enters(setup.sweep((s, p) => s + p * (1 - (-s).exp()) / s), pi * pi / 2, 0.0, pi)
 }
 
-test "so it does when that's in the rounding error beside one" {
+test "a sweep places its crossings when a side passes through the rounding error round a 0 / 0" {
   (left, value) = each((0.0, 2.4526335019), (1e-9, 2.4526335067))
   region = Rectangle { left, right: 20.0, bottom: -20.0, top: 20.0 }
   setup = Setup(region, 1.0, 20.0)
@@ -172,7 +174,8 @@ test "a 0 / 0 that counting copes with doesn't stop a crossing from being placed
   formula: Formula,
   seed: u64,
 ) {
-  if formula is :steady { return }  // Counting doesn't always cope with it, as above.
+  // As it's worked out, this one has a zero too near a pole for a count to be sure of it.
+  if formula is :steady { return }
 
   var rng = random.new(seed)
   tiny = F64(10).pow(-1 - 8 * rng.float())

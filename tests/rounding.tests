@@ -27,7 +27,7 @@ fn search(f: Cancelling, left: F64, bottom: F64, tolerance: F64) -> zeros.Findin
   Watch { region, budget }.find(z => f.value(z), tolerance)
 }
 
-// Each of these once took over a million calls.
+// In each of these, the steps can shrink to the gaps between the jumps that rounding makes.
 test "a walk doesn't crawl through rounding error" {
   (f, left, bottom) = each(
     (Cancelling.long_series, -0.011, -0.881),
@@ -42,7 +42,7 @@ test "a walk doesn't crawl through rounding error" {
 
 // Near the double zero, the real part flips between two values in a pattern that repeats every few
 // floats. A walk could fall into step with that, and keep to the floats that give one of them.
-test "nor does it pick its way between the jumps" {
+test "a walk doesn't pick its way between the jumps that rounding makes" {
   region = Rectangle { left: -2.0, right: 1.6, bottom: -2.0, top: 1.5 }
   found = Watch { region, budget }.find(z => ((z - 2.375) * z + 1.75) * z - 0.375, 1e-8)
   expect_accounted_for(found, [0.375, 1.0, 1.0].map(re => Complex(re, 0.0)), 1e-8)

@@ -1,4 +1,4 @@
-// The cases that the owner gave for a sweep.
+// Sweeps of functions whose crossings are known.
 
 import math { pi }
 import zeros { Complex, Crossing, Interval, Rectangle }
@@ -79,11 +79,12 @@ fn expect_window(setup: Setup, opens: F64, closes: F64) {
   expect_gap(spans[3], closes, [crossing(1.0, 0.0, -1)])
 }
 
-test "a short window is seen" { expect_window(Setup(square(1.0), 0.0, 1.0), 0.3, 0.3025) }
+test "a window of 1/400 of the range is seen" {
+  expect_window(Setup(square(1.0), 0.0, 1.0), 0.3, 0.3025)
+}
 
-// The owner's limit on calls is for a sweep with no step limit. This one takes five times the
-// counts.
-test "a shorter one is seen with a limit on the parameter's step" {
+// This takes five times the usual counts, so it's allowed more calls.
+test "a window of 1/2,000 of the range is seen with a limit on the parameter's step" {
   setup = Setup { ..Setup(square(1.0), 0.0, 1.0), max_parameter_step: 0.0004, max_calls: 7_000_000 }
   expect_window(setup, 0.3007, 0.3012)
 }

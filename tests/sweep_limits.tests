@@ -34,7 +34,7 @@ test "a count that holds for just the step is seen, whatever the tolerance" (see
 }
 
 // Each of these windows may go unseen, but some are sure to be met.
-test "a shorter window that happens to be seen is resolved" {
+test "a window that's shorter than the step is resolved, if it happens to be seen" {
   var seen = 0
   for n in 0..20 {
     opens = 0.3 + F64(n) * 0.005
@@ -77,7 +77,7 @@ test "a zero that rests on the boundary on its way across leaves a gap of just t
   expect 0.3 - 1e-8 <= spans[1].from < 0.3 and 0.6 < spans[1].to <= 0.6 + 1e-8
 }
 
-test "one that rests there and goes back is no crossing, however loose the tolerance" {
+test "a zero that rests on the boundary and goes back is no crossing, however loose the tolerance" {
   spans = Setup { ..unit, parameter_tolerance: 0.5 }.sweep(
     (z, p) => z - 1 - max((p - 0.3).abs() - 0.01, 0.0)
   )

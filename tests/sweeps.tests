@@ -10,7 +10,7 @@ pub data Setup {
   place_tolerance: F64 = 1e-6,
   max_step: F64? = none,
   max_parameter_step: F64? = none,
-  // The owner's limit, for a sweep with the settings above.
+  // A sweep with the settings above typically takes one to three million.
   max_calls: Int = 4_000_000,
 }
 
