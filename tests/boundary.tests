@@ -1,11 +1,76 @@
-// A simple zero is on the boundary if it's within 1e-15 of the longer side from it, even at the
-// origin, where the floats could tell far smaller distances apart.
+// A zero on the boundary is neither inside nor outside, so it fails a count or a search, and leaves
+// a gap in a sweep. A simple zero is on it if it's within 1e-15 of the longer side from it, even at
+// the origin, where the floats could tell far smaller distances apart.
 
-import math { tau }
+import math { pi, tau }
 import random
 import zeros { Complex, Interval, Rectangle }
-import ./helpers { is_on_boundary, right_half }
-import ./sweeps { Setup, counts, crossing, expect_gap }
+import ./helpers { expect_located, is_on_boundary, product, right_half, square }
+import ./sweep_helpers { Setup, counts, crossing, expect_gap, pair, unit }
+
+test "a zero just inside the boundary counts, and one just outside doesn't" {
+  gap = each(1e-3, 1e-7, 1e-12)
+  times = each(1..=4)
+  expect zeros.count(z => (z - Complex(0.3, 1 - gap)).powi(times), square(1.0)) == times
+  expect zeros.count(z => (z - Complex(0.3, 1 + gap)).powi(times), square(1.0)) == 0
+}
+
+test "a zero just inside the boundary is found, and its neighbor outside isn't" {
+  gap = each(1e-4, 1e-12)
+  roots = [Complex(1 - gap, 0.3), Complex(1 + 3 * gap, 0.3)]
+  expect_located(zeros.find(z => product(roots, z), square(1.0), 1e-9), roots[..1], 1e-9)
+}
+
+test "a zero on the boundary fails the count, which says where" {
+  root = each(Complex(1.0, 0.3), Complex(-1.0, 1.0), Complex(0.0, -1.0))
+  times = each(1, 2)
+  _ = zeros.count(z => (z - root).powi(times), square(1.0)) catch problem {
+    expect problem is :zero_or_jump(z) and (z - root).abs() < 1e-12
+    return
+  }
+
+  expect false
+}
+
+test "a zero or a pole on any side or corner fails the search, which says where" {
+  at = Complex(1.0, each(0.3, 1.0)) * Complex.i().powi(each(0..4))
+  power = each(1, 2, -1)
+  _ = zeros.find(z => (z - at).powi(power) * z, square(1.0), 1e-9) catch problem {
+    expect problem is :zero_or_jump(z) | :not_finite(z) and (z - at).abs() < 1e-12
+    return
+  }
+
+  expect false
+}
+
+test "a real zero on the boundary fails the call, just as it does without the promise" {
+  region = each(right_half(3.0), Rectangle { ..square(3.0), bottom: 0.0 })
+  _ = zeros.find(s => s * (s + 2 * (-s).exp()), region, 1e-10) catch problem {
+    expect problem is :zero_or_jump(z) and z.abs() < 1e-13
+    expect zeros.find(s => s * (s + 2 * (-s).exp()), region, 1e-10, is_real: true) fails problem
+    return
+  }
+
+  expect false
+}
+
+test "a zero that only rounding keeps off the boundary is refused" {
+  region = Rectangle { left: 1.0, right: pi, bottom: -1.0, top: 1.0 }
+  expect zeros.count(z => z.sin(), region) fails :zero_or_jump(_)
+}
+
+// The boxes inside go along the boundary again, so the region's count mustn't pass where they
+// can't.
+test "a zero within rounding of the boundary either fails the call or is located" {
+  root = Complex(1 - F64.epsilon() * F64(each(1..200)), 0.3)
+  roots = [root, Complex(-0.5, 0.0)]
+  found = zeros.find(z => product(roots, z), square(1.0), 1e-9) catch problem {
+    expect problem is :zero_or_jump(z) and (z - root).abs() < 1e-13
+    return
+  }
+
+  expect_located(found, roots, 1e-9)
+}
 
 // It vanishes at 0 for every p, but rounding moves that zero a little to either side.
 fn consensus(s: Complex, p: F64) -> Complex { s + 0.1 + p - 0.1 * (-s).exp() - p * (-2 * s).exp() }
@@ -117,6 +182,35 @@ test "a simple zero fails a count within 1e-15 of the longer side, and is counte
         == Int(region.contains(root))
     }
   }
+}
+
+test "a zero on the boundary at the start of the range gives a narrow unresolved gap" {
+  spans = Setup(right_half(11.0), 0.0, 10.0).sweep((s, p) => s + p * (-s).exp())
+  expect counts(spans) == [0, 2, 4] and spans.size == 6
+  expect spans[0].kind is :unresolved(:uncountable(:zero_or_jump(z))) and z.abs() < 1e-12
+  expect spans[0].to <= 1e-8
+  expect_gap(spans[2], pi / 2, pair(pi / 2, 1))
+  expect_gap(spans[4], 5 * pi / 2, pair(5 * pi / 2, 1))
+}
+
+test "a zero that stays on the boundary leaves the whole range unresolved" {
+  expect Setup(right_half(3.0), 1.0, 2.0).sweep((s, p) => s * (s + p)) is [gap]
+    and gap.kind is :unresolved(:uncountable(:zero_or_jump(z)))
+    and z.abs() < 1e-12
+}
+
+test "a zero that rests on the boundary on its way across leaves a gap of just those values" {
+  spans = unit.sweep((z, p) => z - 1 + min(p - 0.3, 0.0) + max(p - 0.6, 0.0))
+  expect counts(spans) == [0, 1] and spans.size == 3
+  expect spans[1].kind is :unresolved(:uncountable(:zero_or_jump(z))) and (z - 1).abs() < 1e-12
+  expect 0.3 - 1e-8 <= spans[1].from < 0.3 and 0.6 < spans[1].to <= 0.6 + 1e-8
+}
+
+test "a zero that rests on the boundary and goes back is no crossing, however loose the tolerance" {
+  spans = Setup { ..unit, parameter_tolerance: 0.5 }.sweep(
+    (z, p) => z - 1 - max((p - 0.3).abs() - 0.01, 0.0)
+  )
+  expect counts(spans) == [0, 0] and spans[1].kind is :unresolved(:uncountable(:zero_or_jump(_)))
 }
 
 // While it rests, the zero wavers to either side, as rounding would make it.

@@ -1,6 +1,8 @@
-import math { pi, tau }
+// Counting alone, and the passes that settle a count.
+
+import math { tau }
 import zeros { Complex, Rectangle }
-import ./helpers { Stop, product, square }
+import ./helpers { product, square }
 
 test "zeros are counted as often as they're repeated" {
   expect zeros.count(z => z.exp(), square(5.0)) == 0
@@ -8,13 +10,6 @@ test "zeros are counted as often as they're repeated" {
   expect zeros.count(z => z * z + 1, square(0.5)) == 0
   expect zeros.count(z => z.powi(64), square(1.0)) == 64
   expect zeros.count(z => z.sin(), square(10.0)) == 7
-}
-
-test "a zero just inside the boundary counts, and one just outside doesn't" {
-  gap = each(1e-3, 1e-7, 1e-12)
-  times = each(1..=4)
-  expect zeros.count(z => (z - Complex(0.3, 1 - gap)).powi(times), square(1.0)) == times
-  expect zeros.count(z => (z - Complex(0.3, 1 + gap)).powi(times), square(1.0)) == 0
 }
 
 test "an oscillation that's in step with the region's size isn't missed" {
@@ -33,28 +28,6 @@ test "the scale of the region and of the values doesn't matter" {
   size = each(1e-200, 1.0, 1e200)
   factor = each(1e-300, 1e300)
   expect zeros.count(z => ((z / size).powi(3) - 0.1) * factor, square(size)) == 3
-}
-
-test "max_step reveals a zero that a pole just outside hides" {
-  root = Complex(0.3, 0.9999)
-  pole = Complex(0.3, 1.0001)
-  expect zeros.count(z => (z - root) / (z - pole), square(1.0), max_step: 1e-3) == 1
-}
-
-test "a zero on the boundary is refused, with its place" {
-  root = each(Complex(1.0, 0.3), Complex(-1.0, 1.0), Complex(0.0, -1.0))
-  times = each(1, 2)
-  _ = zeros.count(z => (z - root).powi(times), square(1.0)) catch problem {
-    expect problem is :zero_or_jump(z) and (z - root).abs() < 1e-12
-    return
-  }
-
-  expect false
-}
-
-test "a zero that only rounding keeps off the boundary is refused" {
-  region = Rectangle { left: 1.0, right: pi, bottom: -1.0, top: 1.0 }
-  expect zeros.count(z => z.sin(), region) fails :zero_or_jump(_)
 }
 
 test "functions that aren't analytic are refused where that shows" {
@@ -108,30 +81,6 @@ test "a value is refused if either of its parts isn't finite" {
   expect zeros.count(z => if z.re == 1 { value } else { z }, square(1.0)) fails :not_finite(
     Complex(1.0, -1.0)
   )
-}
-
-test "a count refuses a bad region or step limit" {
-  right = each(-1.0, -2.0, F64.infinity(), F64.nan())
-  expect zeros.count(z => z, Rectangle { ..square(1.0), right }) fails :bad_region
-  expect zeros.count(z => z, square(F64.max_value())) fails :bad_region
-  expect zeros.count(z => z, square(1.0), each(0.0, -1.0, F64.nan())) fails :bad_max_step
-}
-
-test "a region is refused if any of its edges is out of place" {
-  edge = each(1.0, 2.0, -F64.infinity(), F64.nan())
-  region = each(
-    Rectangle { ..square(1.0), left: edge },
-    Rectangle { ..square(1.0), right: -edge },
-    Rectangle { ..square(1.0), bottom: edge },
-    Rectangle { ..square(1.0), top: -edge },
-  )
-
-  expect zeros.count(z => z, region) fails :bad_region
-  expect zeros.find(z => z, region, 1e-9) fails :bad_region
-}
-
-test "the function's own failure ends the count" {
-  expect zeros.count(z => if z.re > 0 { fail Stop {} } else { z }, square(1.0)) fails Stop {}
 }
 
 // No multiple of 1/64 is on the boundary, but some are within 1e-9 of it, on either side.

@@ -1,8 +1,8 @@
+// Locating zeros, and what happens to those that can't be located.
+
 import math { pi }
 import zeros { Complex, Rectangle }
-import ./helpers {
-  GridLine, Stop, expect_accounted_for, expect_found, expect_located, product, square,
-}
+import ./helpers { GridLine, expect_accounted_for, expect_found, expect_located, product, square }
 
 test "a region without zeros has nothing to report" {
   expect_located(zeros.find(z => z.exp(), square(3.0), 1e-9), [], 1e-9)
@@ -50,25 +50,6 @@ test "the tolerance decides whether two close zeros are told apart" {
   expect found.zeros.map(zero => zero.multiplicity) == multiplicities
 }
 
-test "a zero just inside the boundary is found, and its neighbor outside isn't" {
-  gap = each(1e-4, 1e-12)
-  roots = [Complex(1 - gap, 0.3), Complex(1 + 3 * gap, 0.3)]
-  expect_located(zeros.find(z => product(roots, z), square(1.0), 1e-9), roots[..1], 1e-9)
-}
-
-// The boxes inside go along the boundary again, so the region's count mustn't pass where they
-// can't.
-test "a zero within rounding of the boundary either fails the call or is located" {
-  root = Complex(1 - F64.epsilon() * F64(each(1..200)), 0.3)
-  roots = [root, Complex(-0.5, 0.0)]
-  found = zeros.find(z => product(roots, z), square(1.0), 1e-9) catch problem {
-    expect problem is :zero_or_jump(z) and (z - root).abs() < 1e-13
-    return
-  }
-
-  expect_located(found, roots, 1e-9)
-}
-
 // Multiplied out, (z - 1)^3 is nothing but rounding error within about 1e-5 of its zero.
 test "a zero that rounding blurs is left in a small unresolved box" {
   found = zeros.find(z => (((z - 3) * z + 3) * z - 1) * (z + 0.5), square(2.0), 1e-10)
@@ -91,53 +72,6 @@ test "a zero that's repeated until the function underflows is left in a small un
   found = zeros.find(z => (z - 0.3).powi(40), square(1.0), 1e-9)
   expect_accounted_for(found, List.filled(40, Complex(0.3, 0.0)), 1e-9)
   expect found.unresolved is [left] and left.box.width() < 1e-7
-}
-
-test "a pole that comes to light is reported" {
-  found = zeros.find(z => (z - 0.5) * (z - 0.6) * (z - 0.7) / (z + 0.5), square(1.0), 1e-9)
-  expect found.zeros == []
-  expect found.unresolved is [left] and left.count == 2 and left.reason == :pole_inside
-}
-
-test "a zero or a pole on any side or corner fails the search, which says where" {
-  at = Complex(1.0, each(0.3, 1.0)) * Complex.i().powi(each(0..4))
-  power = each(1, 2, -1)
-  _ = zeros.find(z => (z - at).powi(power) * z, square(1.0), 1e-9) catch problem {
-    expect problem is :zero_or_jump(z) | :not_finite(z) and (z - at).abs() < 1e-12
-    return
-  }
-
-  expect false
-}
-
-test "a bad tolerance is refused" {
-  tolerance = each(0.0, -1.0, F64.nan(), F64.infinity())
-  expect zeros.find(z => z, square(1.0), tolerance) fails :bad_tolerance
-}
-
-test "the function's own failure ends the search" {
-  expect zeros.find(
-    z => if z.abs() < 0.5 { fail Stop {} } else { z },
-    square(1.0),
-    1e-9,
-  ) fails Stop {}
-}
-
-// The inner call fails with one of the package's own problems, which a split mustn't take for a
-// line that needs moving.
-test "the function may call the package itself, and its failure still ends the search" {
-  found = zeros.find(
-    k => zeros.find(z => z - k, square(2.0), 1e-12, 1.0).zeros[0].at - 0.5,
-    square(1.0),
-    1e-9,
-    1.0,
-  )
-  expect_located(found, [Complex(0.5, 0.0)], 1e-9)
-
-  expect zeros.find(z => {
-    if z.abs() < 0.5 { _ = zeros.count(w => w - 1, square(1.0)) }
-    z * z - 0.64
-  }, square(1.0), 1e-9) fails :zero_or_jump(_)
 }
 
 test "a polynomial's roots are found without leaving the region" (

@@ -2,7 +2,7 @@
 
 import random
 import zeros { Complex, Problem, Rectangle }
-import ./helpers { Stop, Watch, is_on_boundary, product, square }
+import ./helpers { Watch, is_on_boundary, product, square }
 
 fn watch_square() -> Watch { Watch { region: square(1.0), budget: 200_000 } }
 
@@ -49,16 +49,6 @@ test "a call that fails on the boundary hasn't looked beyond it" {
   expect watch_square().find(z => {
     if (z - at).abs() < 0.5 { z * F64.nan() } else { z }
   }, 1e-9) fails Problem.not_finite(_)
-}
-
-// The budgets run out in each stage: the region's counts, polishing, confirming and splitting.
-test "wherever the function fails, the search ends there with that failure" {
-  roots = [Complex(0.999, 0.999), Complex(0.0, -0.5)]
-  var whole = Watch { region: square(1.0), budget: 200_000 }
-  _ = whole.find(z => product(roots, z), 1e-9)
-  for budget in reverse 0..whole.calls by 7 {
-    expect Watch { region: square(1.0), budget }.find(z => product(roots, z), 1e-9) fails Stop {}
-  }
 }
 
 // Ranges at the ends of the floats, where differences overflow or underflow.

@@ -226,6 +226,12 @@ test "poles just past a corner don't hide a zero" {
   }
 }
 
+test "max_step reveals a zero that a pole just outside hides" {
+  root = Complex(0.3, 0.9999)
+  pole = Complex(0.3, 1.0001)
+  expect zeros.count(z => (z - root) / (z - pole), square(1.0), max_step: 1e-3) == 1
+}
+
 test "a step limit of the distance from a zero to its pole reveals a closer pair" {
   root = Complex(each(0.3, 0.999_99), 0.000_995)
   pole = root + Complex(0.0, 1e-5)

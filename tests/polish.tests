@@ -1,3 +1,5 @@
+// How closely and how cheaply a single or repeated zero is polished, at any scale.
+
 import zeros { Complex, Rectangle }
 import ./helpers { Watch, expect_located, square }
 

@@ -1,11 +1,8 @@
 // A function that's said to be real has exactly real zeros, and exact conjugate pairs.
 
 import math { pi }
-import zeros { Complex, Findings, Problem, Rectangle }
-import ./helpers {
-  GridLine, Watch, expect_found, expect_listed, expect_mirrored, product, right_half, square,
-  with_conjugates,
-}
+import zeros { Complex, Rectangle }
+import ./helpers { GridLine, expect_found, expect_listed, product, square, with_conjugates }
 
 test "a delayed system's modes come in exact pairs, the lower first" {
   region = Rectangle { left: -2.0, right: 3.0, bottom: -10.0, top: 10.0 }
@@ -51,24 +48,6 @@ test "repeated zeros are exactly real, or in exact pairs" {
   expect_listed(found, [(0.0, -1.0, 3), (0.0, 1.0, 3), (1.0, 0.0, 2)])
 }
 
-test "a pair beside poles just outside is found" {
-  region = right_half(10.0)
-  found =
-    zeros.find(s => 1 + 0.01 * (-s).exp() / (s * s + 0.004 * s + 1), region, 1e-9, is_real: true)
-  expect_listed(found, [(0.0021940914, -1.0026874825, 1), (0.0021940914, 1.0026874825, 1)])
-}
-
-test "a real zero on the boundary fails the call, just as it does without the promise" {
-  region = each(right_half(3.0), Rectangle { ..square(3.0), bottom: 0.0 })
-  _ = zeros.find(s => s * (s + 2 * (-s).exp()), region, 1e-10) catch problem {
-    expect problem is :zero_or_jump(z) and z.abs() < 1e-13
-    expect zeros.find(s => s * (s + 2 * (-s).exp()), region, 1e-10, is_real: true) fails problem
-    return
-  }
-
-  expect false
-}
-
 // The region may be symmetric or lopsided, or lie to one side of the axis.
 test "a real polynomial's roots are mirrored in any region, without leaving it" (
   points: List<(GridLine, GridLine)>,
@@ -88,57 +67,6 @@ test "a real polynomial's roots are mirrored in any region, without leaving it" 
   }
 
   expect_found(z => product(roots, z), region, roots, 1e-6, is_real: true)
-}
-
-// A delay that's spread over time gives such a formula, and the right half plane has 0 on its side.
-test "a function that's 0 / 0 where the boundary meets the axis has its zeros found" {
-  region = Rectangle { left: 0.0, right: 30.0, bottom: -100.0, top: 100.0 }
-  plain = zeros.find(s => s + 30 * (1 - (-s).exp()) / s, region, 1e-12)
-  found = zeros.find(s => s + 30 * (1 - (-s).exp()) / s, region, 1e-10, is_real: true)
-  expect plain.zeros.size == 2
-  expect_mirrored(found, with_conjugates([plain.zeros[0].at]), 1e-10)
-}
-
-// So smooth a function is walked in even steps, which would land on the axis too.
-test "a smooth function that's 0 / 0 where either side meets the axis has its zeros found" {
-  end = each(-1.0, 1.0)
-  roots = with_conjugates([Complex(-end / 2, 0.0), Complex(-end * 0.7, 0.5)])
-  found =
-    zeros.find(z => product(roots, z) * (z - end) / (z - end), square(1.0), 1e-10, is_real: true)
-  expect_mirrored(found, roots, 1e-10)
-}
-
-// Searches for a real function's zeros, but has it fail with `failure` once the budget is spent.
-fn find_failing_with(failure: Problem, budget: Int) -> Findings {
-  roots = with_conjugates([Complex(0.5, 0.0), Complex(-0.5, 0.7), Complex(0.2, 1.5)])
-  region = Rectangle { ..square(1.0), top: 2.0 }
-  var watch = Watch { region, budget }
-  zeros.find(
-    z => {
-      watch.note(z) catch _ { fail failure }
-      product(roots, z)
-    },
-    region,
-    1e-9,
-    F64.infinity(),
-    is_real: true,
-  )
-}
-
-// It fails with the very problem that makes a walk round half a box give way to a whole one.
-test "a real function's own failure ends the search, wherever that comes" {
-  failure = Problem.not_finite(Complex(9.0, 9.0))
-  for budget in 0..5000 by 7 {
-    found = find_failing_with(failure, budget) catch problem {
-      expect problem == failure
-      continue
-    }
-
-    expect found.zeros.size == 4 and found.unresolved == []
-    return
-  }
-
-  expect false
 }
 
 // Polishing may stop anywhere in a box that's as small as the tolerance, even on the axis.

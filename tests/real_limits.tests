@@ -42,12 +42,6 @@ test "a zero beside the mirror image of the nearer side is found" {
   expect_found(z => product(roots, z), region, roots, 1e-10, is_real: true)
 }
 
-test "a lopsided region's line is tried again in other steps, if its middle is 0 / 0" {
-  region = Rectangle { ..square(1.0), top: each(2.0, 3.0, 5.0) }
-  found = zeros.find(z => (z - 0.5) * (z * z + 1) / (z * z + 1), region, 1e-10, is_real: true)
-  expect_mirrored(found, [Complex(0.5, 0.0)], 1e-10)
-}
-
 test "a tolerance finer than the floats leaves each zero in its own unresolved box" {
   roots = with_conjugates([Complex(0.3, 0.4), Complex(-0.4, 0.0)])
   found = zeros.find(z => product(roots, z), square(1.0), 1e-30, is_real: true)

@@ -2,7 +2,16 @@
 
 import random
 import zeros { Complex, Rectangle }
-import ./helpers { expect_found, expect_mirrored, product, square, with_conjugates }
+import ./helpers {
+  expect_found, expect_listed, expect_mirrored, product, right_half, square, with_conjugates,
+}
+
+test "a pair beside poles just outside is found" {
+  region = right_half(10.0)
+  found =
+    zeros.find(s => 1 + 0.01 * (-s).exp() / (s * s + 0.004 * s + 1), region, 1e-9, is_real: true)
+  expect_listed(found, [(0.0021940914, -1.0026874825, 1), (0.0021940914, 1.0026874825, 1)])
+}
 
 // A walk along the axis can step over both, and would leave each on the side of an unresolved box.
 test "two real zeros beside two real poles aren't taken for a pair" {

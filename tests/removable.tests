@@ -4,12 +4,38 @@
 import math { pi }
 import random
 import zeros { Complex, Interval, Rectangle, Span }
-import ./helpers { expect_found, expect_listed, product, right_half, square, with_conjugates }
-import ./sweeps { Setup, counts, crossing, expect_gap }
+import ./helpers {
+  expect_found, expect_listed, expect_mirrored, product, right_half, square, with_conjugates,
+}
+import ./sweep_helpers { Setup, counts, crossing, expect_gap }
 
 // Feedback through a delay that's spread from 1 to 2 with a triangular weight.
 fn triangular(s: Complex, gain: F64) -> Complex {
   s + gain * (s - 1 + (-s).exp()) / (s * s) * (-s).exp()
+}
+
+// A delay that's spread over time gives such a formula, and the right half plane has 0 on its side.
+test "a function that's 0 / 0 where the boundary meets the axis has its zeros found" {
+  region = Rectangle { left: 0.0, right: 30.0, bottom: -100.0, top: 100.0 }
+  plain = zeros.find(s => s + 30 * (1 - (-s).exp()) / s, region, 1e-12)
+  found = zeros.find(s => s + 30 * (1 - (-s).exp()) / s, region, 1e-10, is_real: true)
+  expect plain.zeros.size == 2
+  expect_mirrored(found, with_conjugates([plain.zeros[0].at]), 1e-10)
+}
+
+// So smooth a function is walked in even steps, which would land on the axis too.
+test "a smooth function that's 0 / 0 where either side meets the axis has its zeros found" {
+  end = each(-1.0, 1.0)
+  roots = with_conjugates([Complex(-end / 2, 0.0), Complex(-end * 0.7, 0.5)])
+  found =
+    zeros.find(z => product(roots, z) * (z - end) / (z - end), square(1.0), 1e-10, is_real: true)
+  expect_mirrored(found, roots, 1e-10)
+}
+
+test "a lopsided region's line is tried again in other steps, if its middle is 0 / 0" {
+  region = Rectangle { ..square(1.0), top: each(2.0, 3.0, 5.0) }
+  found = zeros.find(z => (z - 0.5) * (z * z + 1) / (z * z + 1), region, 1e-10, is_real: true)
+  expect_mirrored(found, [Complex(0.5, 0.0)], 1e-10)
 }
 
 test "a real function's pair is found with a side just beside a 0 / 0" {

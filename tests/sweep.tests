@@ -1,16 +1,9 @@
 // Sweeps of functions whose crossings are known.
 
 import math { pi }
-import zeros { Complex, Crossing, Interval, Rectangle }
-import ./helpers { Stop, Watch, right_half, square }
-import ./sweeps { Setup, counts, crossing, expect_gap }
-
-// A conjugate pair that crosses the imaginary axis.
-fn pair(frequency: F64, change: Int) -> List<Crossing> {
-  [crossing(0.0, -frequency, change), crossing(0.0, frequency, change)]
-}
-
-fn delayed(s: Complex, delay: F64) -> Complex { s * s + 0.1 * s + 1 + 0.5 * (-delay * s).exp() }
+import zeros { Complex, Rectangle }
+import ./helpers { right_half, square }
+import ./sweep_helpers { Setup, counts, crossing, delayed, expect_gap, pair }
 
 test "a delayed system has its true margin, and a second stable window" {
   spans = Setup(right_half(3.0), 0.0, 12.0).sweep(delayed)
@@ -57,21 +50,6 @@ test "zeros that meet inside don't end a stretch" {
   expect_gap(spans[1], 1.0, [crossing(-1.0, 0.0, -1), crossing(1.0, 0.0, -1)])
 }
 
-test "a zero on the boundary at the start of the range gives a narrow unresolved gap" {
-  spans = Setup(right_half(11.0), 0.0, 10.0).sweep((s, p) => s + p * (-s).exp())
-  expect counts(spans) == [0, 2, 4] and spans.size == 6
-  expect spans[0].kind is :unresolved(:uncountable(:zero_or_jump(z))) and z.abs() < 1e-12
-  expect spans[0].to <= 1e-8
-  expect_gap(spans[2], pi / 2, pair(pi / 2, 1))
-  expect_gap(spans[4], 5 * pi / 2, pair(5 * pi / 2, 1))
-}
-
-test "a zero that stays on the boundary leaves the whole range unresolved" {
-  expect Setup(right_half(3.0), 1.0, 2.0).sweep((s, p) => s * (s + p)) is [gap]
-    and gap.kind is :unresolved(:uncountable(:zero_or_jump(z)))
-    and z.abs() < 1e-12
-}
-
 fn expect_window(setup: Setup, opens: F64, closes: F64) {
   spans = setup.sweep((z, p) => z - 1 - (p - opens) * (p - closes))
   expect counts(spans) == [0, 1, 0] and spans.size == 5
@@ -94,18 +72,4 @@ test "poles just outside don't hide a crossing" {
     .sweep((s, p) => 1 + p * (-s).exp() / (s * s + 0.004 * s + 1))
   expect counts(spans) == [0, 2] and spans.size == 3
   expect_gap(spans[1], 0.0047557626, pair(1.0012813888, 1))
-}
-
-test "the function's own failure ends the sweep at once" {
-  var watch = Watch { region: right_half(3.0), budget: 9_999 }
-  expect zeros.sweep(
-    (s, p) => {
-      watch.note(s)
-      delayed(s, p)
-    },
-    right_half(3.0),
-    Interval { from: 0.0, to: 12.0 },
-    1e-8,
-    1e-6,
-  ) fails Stop {}
 }

@@ -4,7 +4,7 @@ import math { tau }
 import random
 import zeros { Complex, Crossing, Interval, Rectangle, Span }
 import ./helpers { square }
-import ./sweeps { Setup }
+import ./sweep_helpers { Setup }
 
 // A true crossing, and the value at which it happens.
 data Event { value: F64, crossing: Crossing }

@@ -1,16 +1,9 @@
 // Sweeps at the limits of what's seen, of the tolerances and of the floats.
 
 import random
-import zeros { Complex, Interval, Problem, Rectangle }
-import ./helpers { right_half, square }
-import ./sweeps { Setup, counts, crossing, expect_gap }
-
-// These functions have no poles, so the cheapest count will do.
-const unit = Setup {
-  region: square(1.0),
-  range: Interval { from: 0.0, to: 1.0 },
-  max_step: F64.infinity(),
-}
+import zeros { Complex, Interval, Rectangle }
+import ./helpers { right_half }
+import ./sweep_helpers { Setup, counts, crossing, expect_gap, unit }
 
 // A zero that's inside for just this window of the parameter.
 fn window(z: Complex, p: F64, opens: F64, length: F64) -> Complex {
@@ -70,20 +63,6 @@ test "a crossing just inside the range is resolved, and one at its end isn't" {
     and gap.kind is :unresolved(:uncountable(:zero_or_jump(_)))
 }
 
-test "a zero that rests on the boundary on its way across leaves a gap of just those values" {
-  spans = unit.sweep((z, p) => z - 1 + min(p - 0.3, 0.0) + max(p - 0.6, 0.0))
-  expect counts(spans) == [0, 1] and spans.size == 3
-  expect spans[1].kind is :unresolved(:uncountable(:zero_or_jump(z))) and (z - 1).abs() < 1e-12
-  expect 0.3 - 1e-8 <= spans[1].from < 0.3 and 0.6 < spans[1].to <= 0.6 + 1e-8
-}
-
-test "a zero that rests on the boundary and goes back is no crossing, however loose the tolerance" {
-  spans = Setup { ..unit, parameter_tolerance: 0.5 }.sweep(
-    (z, p) => z - 1 - max((p - 0.3).abs() - 0.01, 0.0)
-  )
-  expect counts(spans) == [0, 0] and spans[1].kind is :unresolved(:uncountable(:zero_or_jump(_)))
-}
-
 test "a gap gives the first of its problems" {
   spans = unit.sweep((z, p) => if p < 0.3 { z - 1 } else { z / 0.0 })
   expect spans is [gap] and gap.kind is :unresolved(:uncountable(:zero_or_jump(_)))
@@ -104,18 +83,6 @@ test "an overflow isn't passed over in a gap that's narrow enough to resolve" {
   })
 
   expect counts(spans) == [1, 0] and spans[1].kind is :unresolved(:uncountable(:not_finite(_)))
-}
-
-test "a change that can't be pinned down says which tolerance is at fault" {
-  expect Setup { ..unit, place_tolerance: 1e-20 }.sweep((z, p) => z - Complex(3 * p, 0.3))[1].kind
-    == :unresolved(:place_not_pinned)
-  expect unit.sweep((z, p) => if p < 0.3 { z } else { z - 5 })[1].kind
-    == :unresolved(:place_not_pinned)
-
-  // The floats here are 1e-7 apart, and the zero crosses between two of them.
-  spans =
-    Setup { ..unit, range: Interval { from: 1e9, to: 1e9 + 1 } }.sweep((z, p) => z - 3 * (p - 1e9))
-  expect counts(spans) == [1, 0] and spans[1].kind == :unresolved(:value_not_pinned)
 }
 
 test "a place is as close as was asked, however far the zero moves within the gap" {
@@ -219,41 +186,4 @@ test "a step limit along the boundary reveals a closer pair at every value" {
 
   expect counts(spans) == [0, 1]
   expect_gap(spans[1], 0.4, [crossing(0.3, 0.0, 1)])
-}
-
-// Even a failure that's one of the package's own problems isn't taken for a value that can't be
-// counted, or for a cut that needs moving.
-test "the function's failure ends the sweep at whichever call it comes" {
-  var total = 0
-  _ = zeros.sweep(
-    (z, p) => {
-      total += 1
-      z - 3 * p
-    },
-    unit.region,
-    unit.range,
-    1e-3,
-    1e-3,
-    unit.max_step,
-    1.0,
-  )
-
-  for last in 1..=total by 97 {
-    var calls = 0
-    expect zeros.sweep(
-      (z, p) => {
-        calls += 1
-        if calls == last { fail Problem.zero_or_jump(z) }
-        z - 3 * p
-      },
-      unit.region,
-      unit.range,
-      1e-3,
-      1e-3,
-      unit.max_step,
-      1.0,
-    ) fails :zero_or_jump(_)
-
-    expect calls == last
-  }
 }

@@ -1,7 +1,7 @@
-// Helpers for the tests of sweeps.
+// What the tests of sweeps share: a sweep's settings, and judges of its spans.
 
 import zeros { Complex, Crossing, Interval, Rectangle, Span }
-import ./helpers { Watch, is_on_boundary }
+import ./helpers { Watch, is_on_boundary, square }
 
 pub data Setup {
   region: Rectangle,
@@ -16,6 +16,13 @@ pub data Setup {
 
 pub fn Setup.new(region: Rectangle, from: F64, to: F64) -> Setup {
   Setup { region, range: Interval { from, to } }
+}
+
+// For a function with no poles, where the cheapest count will do.
+pub const unit = Setup {
+  region: square(1.0),
+  range: Interval { from: 0.0, to: 1.0 },
+  max_step: F64.infinity(),
 }
 
 // Sweeps, and expects the rules that hold for every sweep.
@@ -78,3 +85,11 @@ pub fn expect_gap(span: Span, value: F64, expected: [Crossing], tolerance: F64 =
   expect crossings.map(each => each.change) == expected.map(each => each.change)
   for i, each in crossings { expect (each.at - expected[i].at).abs() <= tolerance }
 }
+
+// A conjugate pair that crosses the imaginary axis.
+pub fn pair(frequency: F64, change: Int) -> List<Crossing> {
+  [crossing(0.0, -frequency, change), crossing(0.0, frequency, change)]
+}
+
+// A damped oscillator with delayed feedback.
+pub fn delayed(s: Complex, delay: F64) -> Complex { s * s + 0.1 * s + 1 + 0.5 * (-delay * s).exp() }
