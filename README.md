@@ -1,31 +1,46 @@
 # zeros
-Counts and locates all the zeros of an analytic function in a rectangle of the complex plane, with their multiplicities. It needs no derivative and no starting guess. It counts how often the function's value circles the origin along the boundary, splits boxes that hold several zeros, and polishes single and repeated ones. It can also sweep a parameter, and show where zeros enter and leave.
+This Stet package counts and locates all the zeros of an analytic function in a rectangle of the complex plane, with their multiplicities. Use it to find resonances, or to tell whether a system with a delay is stable. It needs no derivative and no starting guess. It can also sweep a parameter, and show where zeros enter and leave.
 
-Add it to your project with `stet add PATH/TO/THIS/FOLDER local/zeros`. This program finds the modes of the delayed system x'(t) = -2 x(t - 1):
+It counts how often the function's value circles the origin along the boundary, splits boxes that hold several zeros, and polishes each one. Since it only samples the function, read [Limits](#limits) and [What's proved](#whats-proved) before you rely on an answer.
 
-    import local/zeros { Rectangle }
+## Finding zeros
+In your project, run `stet add PATH/TO/THIS/FOLDER local/zeros`. That proves that the package's loops end, and can take a minute. Then put this program in src/main.stet, and start it with `stet run`. It finds the modes of the delayed system x'(t) = -2 x(t - 1), to within 1e-10.
+
+    import local/zeros { Complex, Rectangle }
 
     fn main() {
       region = Rectangle { left: -2.0, right: 3.0, bottom: -10.0, top: 10.0 }
       found = zeros.find(s => s + 2 * (-s).exp(), region, 1e-10)
-      for zero in found.zeros { Console.print("{zero.at}, multiplicity {zero.multiplicity}") }
+      Console.print("{found.count} zeros")
+      for zero in found.zeros {
+        rounded = Complex(zero.at.re.round_to(4), zero.at.im.round_to(4))
+        Console.print("{rounded}, multiplicity {zero.multiplicity}")
+      }
+
       for rest in found.unresolved { Console.print("{rest.count} in {rest.box}: {rest.reason}") }
     }
 
-demo/main.stet is a longer one, on stability and resonances.
+It prints:
+
+    4 zeros
+    -1.3607 - 7.6786i, multiplicity 1
+    -1.3607 + 7.6786i, multiplicity 1
+    0.1728 - 1.6737i, multiplicity 1
+    0.1728 + 1.6737i, multiplicity 1
+
+Two zeros have a positive real part, so the system is unstable. For a longer program, run `stet run demo/main.stet` in this folder.
 
 | Name | What it is |
 |-|-|
-| `find(f, region, tolerance)` | Returns the region's `count`, its `zeros` and any `unresolved` boxes. The tolerance is a distance. |
+| `find(f, region, tolerance)` | Returns the region's `count`, its `zeros` and any `unresolved` boxes. The tolerance is a distance, and zeros that are all that near one point may be given as one. |
 | `count(f, region)` | Returns the same count, without the work of locating. |
-| `sweep(f, region, range, parameter_tolerance, place_tolerance)` | Returns the counts along a parameter's range, and the crossings between them. See below. |
-| `max_step` | An optional argument of all three: the furthest apart that samples of a boundary may be. See below. |
-| `is_real` | An optional argument of `find`: `true` promises that `f` is real, and gives exactly real zeros and exact conjugate pairs. See below. |
-| `Zero` | Its place `at`, its `multiplicity`, and the small `box` in which that many zeros were counted. |
-| `Unresolved` | A `box` whose zeros couldn't be located that closely, their `count`, and the `reason`. |
+| `sweep(f, region, range, parameter_tolerance, place_tolerance)` | Returns the counts along a parameter's range, and the crossings between them. |
+| `max_step` | This optional argument of all three is the furthest apart that samples of a boundary may be. |
+| `Zero` | Has its place `at`, its `multiplicity`, and the small `box` in which that many zeros were counted. Zeros are listed by real part, and then by imaginary part. |
+| `Unresolved` | Has a `box` whose zeros couldn't be located that closely, their `count`, and the `reason`. |
 | `Complex(re, im)` | Has `+ - * /`, also with floats, and `abs arg conj sqrt exp ln powi sin cos sinh cosh`. `Complex.i()` is i. |
 
-`find` and `count` fail with a `Problem` if an argument is bad or the region can't be counted, as when a zero is on its boundary. If `f` fails, so does the call, which is how to cancel it or limit its work. Counting typically takes a few thousand calls of `f`, and more if it's noisy or has many zeros. Locating a zero takes a few hundred more, and a few thousand in a tight cluster or beside a pole.
+`find` and `count` fail with a `Problem` if an argument is bad or the region can't be counted, as when a zero is on its boundary. `sweep` does so only for a bad argument. If `f` fails, so does the call, which is how to cancel it or limit its work.
 
 ## Real functions
 If your system has real coefficients, pass `is_real: true`. That's a promise that `f(z.conj())` is `f(z).conj()`. This program tells decay from ringing in x'(t) = -0.2 x(t - 1), with no threshold:
@@ -48,14 +63,9 @@ It prints:
     -2.5426, with no ringing
     -0.2592, with no ringing
 
-- **A real zero has an imaginary part of exactly 0,** which isn't negative zero, even if it's repeated.
-- **The two zeros of a pair have the very same real part and multiplicity, and exactly opposite imaginary parts.** They're separate entries in the usual order, so the lower comes first. The region needn't be symmetric, and a zero whose conjugate is outside it is given alone.
-- As always, zeros within the tolerance of one point may be given as one. So a pair that near the axis may come back as one repeated real zero.
-- **In a region that's symmetric about the real axis, locating hundreds of pairs takes at most two thirds of the calls.** That doesn't cover the region's own count, which costs the same as ever. The 159 pairs of s + 2e^(-s) on -8 to 3 by -1000i to 1000i take about 57,000 in all, in place of 104,528.
-- **A lopsided region may save little,** or even cost a little more. The 207 pairs of cos s - 2 on -1 to 1300 take 63% of the calls from -2i to 2i, but 79% from -2i to 4i.
-- The count, the failures and `max_step` are as they are without the promise.
-- A true promise doesn't lose a zero that's located without it, if `f` is accurate near that zero. The two searches take different samples, though. So either may do better by luck where the advice below isn't kept, as when `max_step` is too large for the poles nearby.
-- **The promise isn't checked.** Zeros below the axis are mostly inferred from those above, so a function that isn't real can get wrong zeros with no warning.
+A real zero then has an imaginary part of exactly 0, which isn't negative zero, even if it's repeated. The two zeros of a pair have the very same real part and multiplicity, and exactly opposite imaginary parts. They're separate entries, and the lower comes first. A pair that's within the tolerance of the axis may come back as one repeated real zero.
+
+The region needn't be symmetric, and a zero whose conjugate is outside it is given alone. The count, the failures and `max_step` are as they are without the promise.
 
 ## Sweeping a parameter
 This program shows which delays keep s² + 0.1s + 1 + 0.5e^(-ps) stable, and at what frequency it rings when that changes. The function has to be continuous in the parameter.
@@ -93,90 +103,67 @@ It prints:
 
 Each `Span` has its ends, `from` and `to`. Stretches and gaps alternate, in rising order, and cover the range exactly.
 
-| Its `kind` | What it is |
+| Its `kind` | What it means |
 |-|-|
 | `:stretch(count)` | The region has this many zeros all along it. |
-| `:resolved(crossings)` | A gap between two stretches, no wider than `parameter_tolerance`. Each `Crossing` has a point `at` on the boundary, within `place_tolerance` of where a zero crosses, and a `change`: its multiplicity, which is negative if it leaves. They're listed by real part, and then by imaginary part. Zeros that cross that near one point may be given as one. |
-| `:unresolved(reason)` | Any other gap. The `GapReason` is `:uncountable(problem)` if counting failed at a value in it, as when a zero stays on the boundary or `f` overflows. The stretches beside it reach to within `parameter_tolerance` of such values, if rounding allows. Otherwise the count changes, and it's `:value_not_pinned` or `:place_not_pinned`. |
+| `:resolved(crossings)` | It's a gap between two stretches, no wider than `parameter_tolerance`. Each `Crossing` has a point `at` on the boundary, within `place_tolerance` of where a zero crosses, and a `change`. That's the zero's multiplicity, which is negative if it leaves. Crossings are listed by real part, and then by imaginary part, and zeros that cross that near one point may be given as one. |
+| `:unresolved(reason)` | It's any other gap. The `GapReason` is `:uncountable(problem)` if counting failed at a value in it, as when a zero stays on the boundary or `f` overflows. The stretches beside it reach to within `parameter_tolerance` of such values, if rounding allows. Otherwise the count changes, and the reason is `:value_not_pinned` or `:place_not_pinned`. |
 
-**Any count that holds for at least 1/500 of the range appears as a stretch. Crossings that cancel within less, and a zero that only touches the boundary, may go unseen.** So may a shorter run of values that can't be counted. Pass `max_parameter_step` to put another length in place of that one, as in `max_parameter_step: 0.0004`. A larger one is cheaper.
+## Limits
+The limits on counting hold for `find` too, and for a sweep at each value.
 
-- A sweep costs about 510 counts, or one for each `max_parameter_step` of the range, and some 30 more for each gap. That's typically one to three million calls of `f`. All that's said of counting below holds at every value, and `max_step` is passed on to it.
-- The values right beside a crossing can't be counted. If they take up nearly all of `parameter_tolerance`, its gap is `:uncountable`. That happens to a zero that crosses very slowly for the region's size, or that rounding blurs, and a larger tolerance resolves it. A `place_tolerance` that's too fine can give that reason too.
-- A sweep only fails if `f` does, or with a `Problem` that names a bad argument.
+### What can be wrong with no warning
+- **A pole in the region hides a zero from the count,** and can't always be noticed. Keep poles and branch cuts out.
+- **A pole just outside can hide a zero just inside.** With no `max_step`, a simple zero is counted and located if a simple pole is at least 1/10,000 of the region's longer side from it. That holds on every side and at every scale, and on 0 to 10 by -10i to 10i it's 0.002. For a closer pair, pass a `max_step` no larger than the distance between them. That includes a pair beyond opposite sides of a very thin region. It's cheaper to clear the denominator if you can, or to use a smaller region.
+- **Four or more poles that are crowded or repeated can hide zeros from further off.** Up to three are tested at 1/10,000 of the longer side from their zeros, four at 1/2,000, six at 1/500 and twelve at 1/100. Pass the distance to their nearest zero as `max_step`.
+- **Any other narrow feature can fall between samples,** such as a short branch cut just outside. Pass its width as `max_step`.
+- **Any `max_step` takes the place of the rule of 1/10,000,** so a large one sees less than none does.
+- **A very tall region can be miscounted even with no poles,** and an infinite `max_step` makes that likelier. 1 + 5e^(-3s + s²/2) has two zeros in the right half plane. On 0 to 3, it counts 0 from -1000i to 1000i, and from -200i to 200i with an infinite `max_step`. A `max_step` of 1 gives 2.
+- **A repeated zero can be miscounted near the top left corner,** within about 1e-8 of the longer side. On 1e-10 to 5 by -i to 1e-8i, z² counts 1. With the top at 1e-6i it counts 0, rightly.
+- **A zero that rounding blurs onto the boundary can be miscounted,** if the blur is wider than 1e-15 of the longer side. The call nearly always fails there, but a steady error can move a zero across the boundary, or just out of its unresolved box.
+- **`is_real` isn't checked.** Zeros below the axis are mostly inferred from those above, so a function that isn't real can get wrong zeros.
+- **A sweep is only sure to see a count that holds for 1/500 of the range.** It may miss crossings that cancel within less, a shorter run of values that can't be counted, or a zero that only touches the boundary. Pass another length as `max_parameter_step`, where a larger one is cheaper.
 
-## Getting good answers
-- **Keep poles and branch cuts out of the region.** Each pole hides a zero from the count, and can't always be noticed.
-- **The function is only sampled,** more closely where it changes quickly, so a feature that leaves no trace a little way off can be missed. The usual one is a zero just inside the boundary with a pole just outside, which the next section covers.
-- **Rounding blurs repeated zeros.** Where `f` cancels, as `1 - cos z` does, a zero of multiplicity m can only be located to about 16/m digits. With a finer tolerance it comes back as a small unresolved box. So does one that's repeated until `f` underflows, and any zero if the tolerance is below about 1e-14 of its distance from the origin.
-- **A simple zero is on the boundary if its distance from it is under 1e-15 times the region's longer side.** That holds at the origin too, with or without `max_step`. The call fails, and a sweep gives an unresolved gap for as long as the zero rests there. One that's over 1e-12 times the longer side away is counted, unless it's within about 1e-13 times its own distance from the origin, where the floats are too coarse. In between, either may happen.
-- **Keep the boundary out of any wider blur, which can still be miscounted.** The call nearly always fails there, but a steady rounding error can move a zero across the boundary unnoticed, or just out of its unresolved box.
-- **A formula may be 0 / 0 at a point of the boundary,** as (1 - e^(-s)) / s is at the origin. Counting nearly always passes over it, and `find` and `sweep` then do too. It fails if a sample lands on the point, or in the rounding error round it. Corners are always sampled, and so are the ends of a dividing line, so now and then a box with a corner at the very edge of that error is left unresolved.
+### What fails or is left unresolved
+- **A zero or a pole on the boundary fails the call,** and gives a sweep an unresolved gap while it rests there. A simple zero is on it if it's within 1e-15 of the longer side from it, even at the origin, and with any `max_step`. Beyond 1e-12 of that side it's counted, unless it's within about 1e-13 of its own distance from the origin, where the floats are too coarse. In between, either may happen.
+- **A tolerance that's finer than rounding allows leaves a small unresolved box.** Where `f` cancels, as `1 - cos z` does, a zero of multiplicity m can only be located to about 16/m digits. No zero can be located more closely than about 1e-14 of its distance from the origin, or once it's repeated until `f` underflows.
+- **A 0 / 0 on the boundary fails the call if a sample lands on it,** or in the rounding error round it. (1 - e^(-s)) / s has one at the origin. Counting nearly always passes over it, and `find` and `sweep` then do too. But corners and the ends of dividing lines are always sampled, so now and then a box with a corner at the very edge of that error is left unresolved.
+- **`is_real` can lose a zero that's only located by luck without it,** or gain one, since the two searches take different samples. That can happen when `max_step` is too large for the poles nearby, at the edge of a 0 / 0's error, or with a tolerance of a few floats. Otherwise a true promise loses no zero near which `f` is accurate.
+- **A sweep can't count the values right beside a crossing.** If they take up nearly all of `parameter_tolerance`, the gap is `:uncountable`, and a larger tolerance resolves it. That happens to a zero that crosses very slowly for the region's size, or that rounding blurs. A `place_tolerance` that's too fine can give that reason too.
 
-## Poles just outside
-With no `max_step`, **a simple zero inside, with a simple pole outside, is counted and located if the two are at least 1/10,000 of the region's longer side apart.** That holds on every side and at every scale. So on 0 to 10 by -10i to 10i, a lightly damped mode's pole can't hide an unstable zero that's 0.002 or more from it. As always, the call fails if either is on the boundary.
-
-The rule doesn't cover these, which can give a wrong count with no warning:
-- A closer pair. In a very thin region, that includes a zero beyond one side with a pole beyond the other.
-- Four or more poles crowded together, or one pole repeated that often. Their zeros can cancel nearly all trace of them. Up to three are tested at the limit, four at 1/2,000 of the longer side from their zeros, six at 1/500 and twelve at 1/100.
-- Other narrow features, such as a short branch cut just outside.
-- A pole inside the region.
-
-**For a closer pair, pass a `max_step` no larger than the distance between the two,** as in `zeros.count(f, region, max_step: 1e-5)`. For a crowd of poles, pass the distance from them to their nearest zero, and for another narrow feature, its width. Counting then takes about 3.3 calls for each `max_step` of the perimeter. It's cheaper to clear the denominator if you can, or to use a smaller region.
-
-Any `max_step` takes the place of the rule, so a large one sees less than none does. If `f` has no poles nearby, `max_step: F64.infinity()` gives the cheapest count: about 130 calls for z - 0.3 on the square from -1 - i to 1 + i, in place of about 2,500.
+### What it costs
+- **Counting** typically takes a few thousand calls of `f`, and more if it's noisy or has many zeros. A small `max_step` costs about 3.3 calls for each such length of the perimeter. `max_step: F64.infinity()` is the cheapest, but mind the limits above. It takes about 130 calls for z - 0.3 on the square from -1 - i to 1 + i, in place of about 2,500.
+- **Locating** a zero takes a few hundred more, and a few thousand in a tight cluster or beside a pole.
+- **With `is_real`,** locating hundreds of pairs in a symmetric region takes at most two thirds of the calls, apart from the region's own count. The 159 pairs of s + 2e^(-s) on -8 to 3 by -1000i to 1000i take about 57,000 in all, in place of 104,528. A lopsided region may save little, or even cost a little more. The 207 pairs of cos s - 2 on -1 to 1300 take 63% of the calls from -2i to 2i, but 79% from -2i to 4i.
+- **A sweep** takes about 510 counts, or one for each `max_parameter_step` of the range, and some 30 more for each gap. That's typically one to three million calls. Rounding can slow it much more, if a zero rests so near the boundary that counting only sometimes fails.
 
 ## What's proved
-The proofs are for any function that doesn't itself call this package's `find`, `count` or `sweep`, or fail with a `Problem`. One that does is only tested.
+**The bookkeeping is proved, but that a box's count is its true number of zeros is only tested,** against functions whose zeros are known. So a reported zero or crossing is only as good as the counts behind it. The proofs would also let `find` leave every zero unresolved, and a sweep its whole range.
 
-These hold for calls that fail too:
-- `f` is never called outside the region, or outside a sweep's range.
-- Every call ends, if each call of `f` does. That puts no useful limit on how long it takes.
-- No call panics, unless `f` does. Running out of memory isn't covered.
-- If `find` or `count` fails with `zero_or_jump` or `not_finite`, the point that it gives is on the region's boundary.
-- `find` fails with `bad_tolerance` just when the tolerance isn't finite and more than 0.
-- `sweep` fails with `bad_range` just when the range is empty, backward or not finite. It never accepts a tolerance that isn't finite and more than 0, and never calls a good one bad.
-- `sweep` never fails with a `Problem` once it has called `f`.
+The proofs cover any `f` that doesn't itself call `find`, `count` or `sweep`, or fail with a `Problem`. One that does is only tested.
 
-The first three rest on checks made as the call runs, such as that each new sample moves along its line and stays on it. If a check fails, `f` is treated as if it jumped there.
+### Proved
+- **Every call keeps to its region and range, ends if `f` does, and doesn't panic unless `f` does.** That doesn't limit its time or memory. It rests on checks as the call runs, and if one fails, `f` is treated as if it jumped there.
+- **`find` loses no zero that it counted.** The multiplicities and unresolved counts are each at least 1, and add up exactly to the region's count, which comes from the same routine as `count`'s. Each comes from counting its own box, or with `is_real` perhaps that box's mirror image or upper half. A split's parts cover their box exactly, and are each counted.
+- **`find` lists its zeros in order, and keeps zeros and boxes in the region.** No point is inside two boxes, though they may share an edge.
+- **With `is_real`, real zeros and pairs are exact.** An imaginary part is positive zero if the axis runs through the zero's box, and otherwise isn't 0. A zero's exact mirror image is listed with the same multiplicity, if it's strictly between the region's bottom and top.
+- **A sweep's stretches and gaps alternate, rise and cover the range exactly,** and none is a single value. Each stretch's count was found at both of its ends. A resolved gap lies between two stretches, is no wider than its tolerance, and lists one or more crossings in order, none with a change of 0.
+- **A range has to be finite and rising, and a tolerance finite and more than 0.** No other is accepted, and none that's good is called bad.
+- **Failures keep to two rules.** A sweep never fails with a `Problem` once it has called `f`. The point in a `zero_or_jump` or `not_finite` from `find` or `count` is on the boundary.
 
-These hold whenever `find` returns:
-- The multiplicities and the counts of the unresolved boxes add up exactly to the count for the whole region, and each is at least 1.
-- The count for the whole region is worked out by the same routine as `count`'s, from the same region and `max_step`.
-- Each multiplicity, and each unresolved count, comes from counting the reported box itself.
-- When a box is split, its parts cover it exactly, and each is counted on its own.
-- Every reported zero and box is in the region, and no point is inside two boxes, though they may share an edge.
-- The zeros are listed by real part, and then by imaginary part.
-- With `is_real`, a zero's imaginary part is exactly 0, and not negative zero, if the real axis runs through its box. Otherwise it isn't 0.
-- With `is_real`, each zero's exact mirror image is listed too, with the same multiplicity, if that lies strictly between the region's bottom and top.
-
-With `is_real`, counting a box may mean counting its mirror image, or just its upper half. That gives the right count only if your promise is true.
-
-These hold whenever `sweep` returns:
-- Its stretches and gaps alternate, rise, and cover the range exactly. None is a single value.
-- A count was made for each end of a stretch, and both gave the stretch's count.
-- A resolved gap lies between two stretches, is no wider than the parameter's tolerance, and has at least one crossing.
-- Its crossings are listed by real part, and then by imaginary part, and none has a change of 0.
-
-These are checked on every call, and it's proved that no answer gets past the checks:
+### Checked on every call
+It's proved that no answer gets past these checks.
 - A split is accepted only if its parts' counts add up to the parent's.
 - A reported zero is in its box, and every corner of that box is within the tolerance of it.
 - Across a resolved gap, the count changes by just the sum of its crossings, and each is on the boundary.
 
-**The proofs stop at the count of a box.** That it's the true number of zeros there is only tested, against functions whose zeros are known. So a reported zero is proved to be near a true one only if its box's count is right. Likewise, a crossing is only as real as the counts on either side of it. The proofs would also let `find` leave every zero unresolved, and a sweep its whole range.
+### Only tested
+Nothing else is proved. The figures under Limits are tested or measured, and these are only tested:
+- Calls succeed when they should, dividing lines move away from zeros, zeros and gaps get resolved, and the three calls' counts agree.
+- A zero or a pole on the boundary fails the call, at a point near it. So do a bad region, a bad step limit and a failure of `f`.
+- Samples keep to `max_step`, a 0 / 0 is passed over, the rule for poles just outside holds, and rounding doesn't slow `find` or `count` to a crawl.
+- With `is_real`, a true real zero gets a box on the axis, a mirrored box holds what's reported, the failures are the same, and no zero is lost.
+- A sweep sees each count that holds for long enough, and a stretch's count is what `count` gives all along it. A crossing is near a true one and has its multiplicity, and crossings at one value share a gap. An unresolved gap gives the right reason, and is no wider than it has to be.
+- The arithmetic of `Complex` is accurate.
 
-These are only tested too:
-- That a call succeeds when it should, that zeros get resolved, and that lines move away from them.
-- That a zero or a pole on the boundary fails the call, and that the point it gives is near that one. Rounding in `f` can defeat this, if it blurs a zero by more than 1e-15 times the longer side.
-- That a bad region or step limit fails the call, and so does a failure of `f`.
-- The limits of 1e-15 and 1e-12 for a zero near the boundary, and that a 0 / 0 there is passed over.
-- The rule for poles just outside, and what it costs.
-- With `is_real`, that a true real zero gets a box that the axis runs through, that a mirrored box holds what's reported, that the failures are the same, that no zero is lost, and what it saves.
-- That rounding errors don't slow `find` or `count` to a crawl. They can slow a sweep, if a zero rests so near the boundary that counting only sometimes fails.
-- That a stretch's count is the one that `count` gives, at its ends and between them, and that a sweep sees each count that holds for long enough.
-- That gaps get resolved, that a crossing is near a true one and has its multiplicity, and that crossings at one value share a gap.
-- That an unresolved gap gives the right reason and is no wider than it has to be, and what a sweep costs.
-- The arithmetic of `Complex`.
-- That samples keep to `max_step`, and that the three calls' counts agree.
-
-`stet add` proves the claims again, to see that the loops end. That can take a minute, and it then has no panic, guard or loop to warn of. slow/adding.sh tests that.
+`stet prove` checks the proofs, and `stet test --scripts` runs the tests. slow/adding.sh tests that `stet add` has no panic, guard or loop to warn of.
