@@ -144,7 +144,7 @@ The proofs cover any `f` that doesn't itself call `find`, `count` or `sweep`, or
 
 ### Proved
 - **Every call keeps to its region and range, ends if `f` does, and doesn't panic unless `f` does.** That doesn't limit its time or memory. It rests on checks as the call runs, and if one fails, `f` is treated as if it jumped there.
-- **`find` loses no zero that it counted.** The multiplicities and unresolved counts are each at least 1, and add up exactly to the region's count, which comes from the same routine as `count`'s. Each comes from counting its own box, or with `is_real` perhaps that box's mirror image or upper half. A split's parts cover their box exactly, and are each counted.
+- **`find` loses no zero that it counted.** The multiplicities and unresolved counts are each at least 1, and add up exactly to the region's count, which comes from the same routine as `count`'s. Each comes from counting its own box, or with `is_real` perhaps that box's mirror image or upper half. A split's parts cover their box exactly, and are each counted in the same way.
 - **`find` lists its zeros in order, and keeps zeros and boxes in the region.** No point is inside two boxes, though they may share an edge.
 - **With `is_real`, real zeros and pairs are exact.** An imaginary part is positive zero if the axis runs through the zero's box, and otherwise isn't 0. A zero's exact mirror image is listed with the same multiplicity, if it's strictly between the region's bottom and top.
 - **A sweep's stretches and gaps alternate, rise and cover the range exactly,** and none is a single value. Each stretch's count was found at both of its ends. A resolved gap lies between two stretches, is no wider than its tolerance, and lists one or more crossings in order, none with a change of 0.
