@@ -178,7 +178,7 @@ internal proof fn tiles_share_cells(box: Rectangle, low: Rectangle, high: Rectan
 
 internal proof fn fold_leaves_cells(box: Rectangle, middle: Rectangle, upper: Rectangle) {
   require box.has_area(), box.is_folded_into(middle, upper)
-  claim middle.cells() + upper.cells() < box.cells()
+  claim middle.cells() >= 0 and middle.cells() + upper.cells() < box.cells()
 }
 
 internal proof fn half_leaves_cells(box: Rectangle, upper: Rectangle) {
