@@ -179,6 +179,14 @@ internal proof fn tiles_share_cells(box: Rectangle, low: Rectangle, high: Rectan
 internal proof fn fold_leaves_cells(box: Rectangle, middle: Rectangle, upper: Rectangle) {
   require box.has_area(), box.is_folded_into(middle, upper)
   claim middle.cells() >= 0 and middle.cells() + upper.cells() < box.cells()
+
+  // The lower part is left out, and it has a cell.
+  lower = Rectangle { ..box, top: middle.bottom }
+  rest = Rectangle { ..box, bottom: middle.bottom }
+  tiles_share_cells(box, lower, rest)
+  tiles_share_cells(rest, middle, upper)
+  has_a_cell(lower)
+  has_a_cell(middle)
 }
 
 internal proof fn half_leaves_cells(box: Rectangle, upper: Rectangle) {
