@@ -180,7 +180,7 @@ internal proof fn fold_leaves_cells(box: Rectangle, middle: Rectangle, upper: Re
   require box.has_area(), box.is_folded_into(middle, upper)
   claim middle.cells() >= 0 and middle.cells() + upper.cells() < box.cells()
 
-  // The lower part is left out, and it has a cell.
+  // The three parts share the box's cells. The lower one is left out, and it has at least one.
   lower = Rectangle { ..box, top: middle.bottom }
   rest = Rectangle { ..box, bottom: middle.bottom }
   tiles_share_cells(box, lower, rest)
